@@ -1,12 +1,9 @@
 // Pairs one compartment's deposits with its pickups, and rejects a history that can't have
 // happened.
+import ./spans { Span, are_in_turn, far_ahead, long_ago }
 
 // A deposit or a pickup, and the line of the log that records it.
 pub data Event { time: Moment, line: Int }
-
-// One parcel's time in a compartment. `from` is none if it was already there when the log began,
-// and `to` is none if it was still there when the log ended.
-pub data Stay { from: Moment?, to: Moment? }
 
 pub type Conflict = two_parcels(Event) | nothing_to_pick_up(Event)
 
@@ -31,6 +28,7 @@ fn parcels_at_start(deposits: [Event], pickups: [Event]) -> Int {
 
   for i, pickup in pickups {
     invariant i <= deposits.size and every j in 0..i { pickups[j].time == deposits[j].time }
+
     if i >= deposits.size or pickup.time < deposits[i].time { return 1 }
     if pickup.time > deposits[i].time { return 0 }
   }
@@ -38,7 +36,8 @@ fn parcels_at_start(deposits: [Event], pickups: [Event]) -> Int {
   0
 }
 
-pub fn pair(deposits: [Event], pickups: [Event]) -> List<Stay> {
+// Returns the time that each parcel spent in the compartment.
+pub fn pair(deposits: [Event], pickups: [Event]) -> List<Span> {
   proved require is_in_time_order(deposits), is_in_time_order(pickups)
 
   claim succeeds == (take_turns(deposits, pickups, 0) or take_turns(deposits, pickups, 1))
@@ -55,19 +54,13 @@ pub fn pair(deposits: [Event], pickups: [Event]) -> List<Stay> {
   }
 
   // No parcel arrives until all the earlier ones have left.
-  claim if succeeds {
-    every later in 0..result.size {
-      every earlier in 0..later {
-        result[earlier].to is some(left) and result[later].from is some(came) and left <= came
-      }
-    }
-  }
+  claim if succeeds { are_in_turn(result) }
 
   held = parcels_at_start(deposits, pickups)
   check_turns(deposits, pickups, held)
-  List.filled_by(held + deposits.size, i => Stay {
-    from: deposits.get(i - held)?.time,
-    to: pickups.get(i)?.time,
+  List.filled_by(held + deposits.size, i => Span {
+    from: deposits.get(i - held)?.time else long_ago,
+    to: pickups.get(i)?.time else far_ahead,
   })
 }
 

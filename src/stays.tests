@@ -7,13 +7,13 @@ fn events(seconds: [Int]) -> List<Event> {
 
 test "each deposit is paired with the next pickup" {
   expect pair(events([1, 5]), events([3]))
-    == [Stay { from: at(1), to: at(3) }, Stay { from: at(5), to: none }]
+    == [Span { from: at(1), to: at(3) }, Span { from: at(5), to: far_ahead }]
   expect pair([], []).is_empty()
 }
 
 test "a history that begins with a pickup had a parcel from before the log" {
   expect pair(events([5]), events([3]))
-    == [Stay { from: none, to: at(3) }, Stay { from: at(5), to: none }]
+    == [Span { from: long_ago, to: at(3) }, Span { from: at(5), to: far_ahead }]
 }
 
 test "a second parcel in a compartment is rejected" {
@@ -29,6 +29,6 @@ test "a pickup from a compartment that's known to be empty is rejected" {
 
 test "events at the same instant are taken in the order that's possible" {
   expect pair(events([1, 2]), events([2])).size == 2
-  expect pair(events([1, 5]), events([1]))[0] == Stay { from: at(1), to: at(1) }
-  expect pair(events([1]), events([1, 5]))[0] == Stay { from: none, to: at(1) }
+  expect pair(events([1, 5]), events([1]))[0] == Span { from: at(1), to: at(1) }
+  expect pair(events([1]), events([1, 5]))[0] == Span { from: long_ago, to: at(1) }
 }

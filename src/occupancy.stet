@@ -1,0 +1,40 @@
+// Finds when a site had no room for a parcel of a given size.
+import ./spans { Span, are_in_turn, covers, far_ahead, intersect, long_ago }
+
+// A size is its position in the list of sizes, so 0 is the smallest.
+pub type Compartment { pub readonly size: Size, pub readonly stays: List<Span> }
+  // A compartment never holds two parcels.
+  claim are_in_turn(@stays)
+
+pub fn Compartment.new(size: Size, take stays: List<Span>) -> Compartment {
+  proved require are_in_turn(stays)
+
+  Compartment { size, stays }
+}
+
+// A parcel fits any compartment of its own size or larger, so all of those have to be full.
+pub fn unavailable_spans(compartments: [Compartment], size: Size) -> List<Span> {
+  claim every time: Moment {
+    if long_ago <= time < far_ahead {
+      covers(result, time) == every compartment in compartments {
+        compartment.size < size or covers(compartment.stays, time)
+      }
+    }
+  }
+
+  var full: List<Span> = [Span { from: long_ago, to: far_ahead }]
+  for done, compartment in compartments {
+    invariant are_in_turn(full)
+    invariant every time: Moment {
+      if long_ago <= time < far_ahead {
+        covers(full, time) == every i in 0..done {
+          compartments[i].size < size or covers(compartments[i].stays, time)
+        }
+      }
+    }
+
+    if compartment.size >= size { full = intersect(full, compartment.stays) }
+  }
+
+  full
+}

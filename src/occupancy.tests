@@ -1,0 +1,19 @@
+fn span(from: Int, to: Int) -> Span {
+  Span { from: Moment.from_seconds(from), to: Moment.from_seconds(to) }
+}
+
+test "a size is available while a larger compartment is free" {
+  site = [Compartment(0, [span(1, 9)]), Compartment(1, [span(3, 5), span(7, 12)])]
+  expect unavailable_spans(site, 0) == [span(3, 5), span(7, 9)]
+}
+
+test "a free smaller compartment is no help" {
+  site = [Compartment(0, []), Compartment(1, [span(3, 5)])]
+  expect unavailable_spans(site, 0).is_empty()
+  expect unavailable_spans(site, 1) == [span(3, 5)]
+}
+
+test "one parcel that leaves as another arrives doesn't fill two compartments" {
+  site = [Compartment(0, [span(1, 3)]), Compartment(0, [span(3, 5)])]
+  expect unavailable_spans(site, 0).is_empty()
+}

@@ -1,0 +1,59 @@
+// Stretches of time, and sets of them.
+
+// The time from `from` up to `to`, without `to` itself.
+pub data Span { from: Moment, to: Moment }
+
+// These stand for "before the log began" and "after it ended". No timestamp reaches either.
+pub const long_ago = Moment.from_seconds(-500_000_000_000)
+pub const far_ahead = Moment.from_seconds(500_000_000_000)
+
+pub spec fn covers(spans: [Span], time: Moment) -> Bool {
+  any span in spans { span.from <= time < span.to }
+}
+
+// No span begins until all the earlier ones have ended.
+pub spec fn are_in_turn(spans: [Span]) -> Bool {
+  every later in 0..spans.size {
+    every earlier in 0..later { spans[earlier].to <= spans[later].from }
+  }
+}
+
+// Returns the times that are in both lists.
+pub fn intersect(a: [Span], b: [Span]) -> List<Span> {
+  proved require are_in_turn(a), are_in_turn(b)
+  claim are_in_turn(result)
+  claim every time: Moment {
+    covers(result, time) == (covers(a, time) and covers(b, time))
+  }
+
+  var both = List<Span>(), i = 0, j = 0
+  while i < a.size and j < b.size {
+    invariant 0 <= i <= a.size and 0 <= j <= b.size and are_in_turn(both)
+    invariant every span in both {
+      every x in i..a.size {
+        every y in j..b.size { span.to <= max(a[x].from, b[y].from) }
+      }
+    }
+
+    invariant every time: Moment {
+      if covers(both, time) { covers(a, time) and covers(b, time) }
+    }
+
+    invariant every time: Moment {
+      every x in 0..a.size {
+        every y in 0..b.size {
+          if (x < i or y < j) and a[x].from <= time < a[x].to and b[y].from <= time < b[y].to {
+            covers(both, time)
+          }
+        }
+      }
+    }
+
+    from = max(a[i].from, b[j].from)
+    to = min(a[i].to, b[j].to)
+    if from < to { both.push(Span { from, to }) }
+    if a[i].to <= b[j].to { i += 1 } else { j += 1 }
+  }
+
+  both
+}
