@@ -1,0 +1,38 @@
+// Cuts time into local days, and says what each day's record is worth as evidence of demand.
+import time
+import zone
+import ./spans { Span }
+
+pub type Weekday = Int where 0 <= it < 7  // Monday is 0.
+
+pub data Day { weekday: Weekday, span: Span }
+
+// One day of one size at one site. If the size was unavailable at any time in the day, demand was
+// at least `deposits`. Otherwise it was exactly that.
+pub data Observation { weekday: Weekday, deposits: Size, is_full: Bool }
+
+// Lists the days from `first` through `last`.
+pub fn calendar(first: time.Date, last: time.Date, local: zone.Zone) -> List<Day> {
+  first.through(last).map(date => {
+    from = local.start_of_day(date)
+    to = if date.plus_days(1) is some(next) { local.start_of_day(next) } else { spans.far_ahead }
+    Day { weekday: date.weekday() - 1, span: Span { from, to } }
+  })
+}
+
+// `deposits` has to be in time order.
+pub fn observe(days: [Day], deposits: [Moment], unavailable: [Span]) -> List<Observation> {
+  days.map(day => {
+    earlier = deposits.partition_point(moment => moment < day.span.from)
+    Observation {
+      weekday: day.weekday,
+      deposits: deposits[earlier..].partition_point(moment => moment < day.span.to),
+      is_full: overlaps(unavailable, day.span),
+    }
+  })
+}
+
+fn overlaps(unavailable: [Span], day: Span) -> Bool {
+  next = unavailable.partition_point(span => span.to <= day.from)
+  unavailable.get(next) is some(span) and span.from < day.to
+}

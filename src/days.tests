@@ -1,0 +1,33 @@
+import tzdata
+
+fn at(text: Str) -> Moment { time.parse("2026-03-{text}:00Z") else panic("that's a time") }
+
+fn march(first: Int, last: Int, local: zone.Zone = zone.Zone.new_utc()) -> List<Day> {
+  calendar(
+    time.Date { year: 2026, month: 3, day: first },
+    time.Date { year: 2026, month: 3, day: last },
+    local,
+  )
+}
+
+fn full_days(from: Str, to: Str) -> List<Bool> {
+  observe(march(2, 5), [], [Span { from: at(from), to: at(to) }]).map(day => day.is_full)
+}
+
+test "deposits are counted by day, and quiet days count as zero" {
+  deposits = [at("01T23:59"), at("02T00:00"), at("02T23:59"), at("04T00:00"), at("05T00:00")]
+  expect observe(march(2, 4), deposits, []).map(day => (day.weekday, Int(day.deposits)))
+    == [(0, 2), (1, 0), (2, 1)]
+}
+
+test "a day is full if the size was unavailable for any part of it" {
+  expect full_days("03T10:00", "03T10:01") == [false, true, false, false]
+  expect full_days("02T23:59", "04T00:01") == [true, true, true, false]
+  expect full_days("03T00:00", "04T00:00") == [false, true, false, false]
+}
+
+test "days follow the local clock when it changes" {
+  paris = tzdata.load("Europe/Paris") else panic("that's a zone")
+  expect march(29, 29, paris)
+    == [Day { weekday: 6, span: Span { from: at("28T23:00"), to: at("29T22:00") } }]
+}
