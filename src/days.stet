@@ -4,6 +4,7 @@ import zone
 import ./spans { Span }
 
 pub type Weekday = Int where 0 <= it < 7  // Monday is 0.
+pub const all_weekdays: List<Weekday> = [0, 1, 2, 3, 4, 5, 6]
 
 pub data Day { weekday: Weekday, span: Span }
 

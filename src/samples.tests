@@ -1,0 +1,12 @@
+import ./days { Observation }
+
+// Reads daily deposits from a Monday on, such as "3 5+ 0". A plus marks a day that filled.
+pub fn observations(counts: Str) -> List<Observation> {
+  var read = List<Observation>()
+  for word in counts.words() {
+    deposits = word.trim_suffix("+").to_int() else panic("that's a count")
+    read.push(Observation { weekday: read.size % 7, deposits, is_full: word.ends_with("+") })
+  }
+
+  read
+}
