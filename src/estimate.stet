@@ -1,0 +1,71 @@
+// Turns one size's days and fitted rates into the parcels that a site lost.
+import ./days { Observation }
+import ./model { Rates }
+import ./poisson
+
+type Hundredths = Decimal(2)
+
+// A number of parcels that's an average, and so needn't be whole.
+pub type Parcels = Hundredths where it >= 0
+
+pub data Estimate {
+  full_days: Size,
+  seen: Size,
+  lost: Parcels,
+  is_lower_bound: Bool,  // Some full days have no estimate, and `lost` leaves them out.
+}
+
+pub fn Estimate.demand(self) -> Parcels {
+  claim result.units == 100 * @seen + @lost.units
+  claim result.units >= 100 * @seen
+
+  Hundredths.units(100 * @seen) + @lost
+}
+
+pub fn estimate(days: [Observation], rates: Rates) -> Estimate {
+  claim result.seen == days.sum(day => day.deposits)
+  claim result.full_days == days.count(day => day.is_full)
+  claim if days.all(day => day.is_full) { result.is_lower_bound and result.lost == 0 }
+  claim if days.size > 0 and not days.any(day => day.is_full) {
+    result.lost == 0 and not result.is_lower_bound
+  }
+
+  seen = days.sum(day => day.deposits)
+  full_days = days.count(day => day.is_full)
+  if full_days == days.size {
+    return Estimate { full_days, seen, lost: 0, is_lower_bound: true }
+  }
+
+  if full_days == 0 {
+    return Estimate { full_days, seen, lost: 0, is_lower_bound: false }
+  }
+
+  var excess = 0.0, is_lower_bound = false
+  for day in days {
+    if not day.is_full { continue }
+    if rates[day.weekday] is some(rate) {
+      excess += poisson.tail(rate, day.deposits).excess
+    } else {
+      is_lower_bound = true
+    }
+  }
+
+  lost = Hundredths.from_float(excess, :half_even) else panic("the excess is finite")
+  Estimate { full_days, seen, lost, is_lower_bound }
+}
+
+// Adds up a site's sizes. It counts as full on the days when every size filled, and those are the
+// full days of its smallest.
+pub fn total(sizes: [Estimate]) -> Estimate {
+  require sizes.size > 0
+  claim result.seen == sizes.sum(size => size.seen)
+  claim result.lost == sizes.sum(size => size.lost)
+  claim result.is_lower_bound == sizes.any(size => size.is_lower_bound)
+
+  Estimate {
+    full_days: sizes[0].full_days,
+    seen: sizes.sum(size => size.seen),
+    lost: sizes.sum(size => size.lost),
+    is_lower_bound: sizes.any(size => size.is_lower_bound),
+  }
+}
