@@ -1,0 +1,147 @@
+// Checks the rows of the planner's two files, and gathers them into sites.
+import csv
+import zone
+import ./occupancy { Compartment }
+import ./stays { Event }
+
+pub data CompartmentRow { site: Text, compartment: Text, size: Text }
+pub CompartmentRow is csv.Csv
+
+pub data EventRow { time: Text, site: Text, compartment: Text, event: Text, parcel_size: Text? }
+pub EventRow is csv.Csv
+
+// Why a file can't be used, and the line that shows it.
+pub data Rejection { line: Int, message: Text }
+
+// A site whose history has been checked.
+pub data Site {
+  name: Text,
+  compartments: List<Compartment>,
+  deposits: List<List<Moment>>,  // for each parcel size, in time order
+  first_event: Moment?,
+}
+
+type CompartmentLog { size: Size, deposits: List<Event> = [], pickups: List<Event> = [] }
+
+type SiteLog {
+  compartments: Map<Text, CompartmentLog> = Map(),
+  deposits: List<List<Moment>>,
+  first_event: Moment? = none,
+}
+
+pub type Records {
+  size_names: List<Text>,  // smallest first
+  local: zone.Zone,
+  sites: Map<Text, SiteLog> = Map(),
+}
+
+pub fn Records.new(take size_names: List<Text>, take local: zone.Zone) -> Records {
+  Records { size_names, local }
+}
+
+pub fn Records.add_compartment(edit self, row: CompartmentRow, line: Int) {
+  if row.site.is_empty() or row.compartment.is_empty() {
+    fail Rejection { line, message: "the site and the compartment both need a name" }
+  }
+
+  size = @size_named(row.size, line)
+  edit site =
+    @sites.get_or_insert(row.site, SiteLog { deposits: List.filled(@size_names.size, []) })
+  if site.compartments.has(row.compartment) {
+    fail Rejection { line, message: "{describe(row.site, row.compartment)} is listed twice" }
+  }
+
+  site.compartments[row.compartment] = CompartmentLog { size }
+}
+
+pub fn Records.add_event(edit self, row: EventRow, line: Int) {
+  time = @moment_of(row.time) else fail Rejection {
+    line,
+    message: "\"{row.time}\" isn't a date and time, such as 2026-03-02T14:05:00Z",
+  }
+
+  stated_size = if row.parcel_size is some(name) { some(@size_named(name, line)) } else { none }
+  edit site = @sites.get(row.site) else fail unlisted(row, line)
+  edit compartment = site.compartments.get(row.compartment) else fail unlisted(row, line)
+  parcel_size = stated_size else compartment.size
+  if parcel_size > compartment.size {
+    fail Rejection {
+      line,
+      message: "the parcel is too large for {describe(row.site, row.compartment)}",
+    }
+  }
+
+  if row.event.equals_no_case_ascii("deposit") {
+    compartment.deposits.push(Event { time, line })
+    site.deposits[parcel_size].push(time)
+  } else if row.event.equals_no_case_ascii("pickup") {
+    compartment.pickups.push(Event { time, line })
+  } else {
+    fail Rejection { line, message: "the event is \"{row.event}\", and not deposit or pickup" }
+  }
+
+  site.first_event = min(site.first_event else time, time)
+}
+
+// Rebuilds each compartment's history. The sites come out in order of name.
+pub fn Records.into_sites(take self) -> List<Site> {
+  var sites = List<Site>()
+  for name, edit log in @sites {
+    var compartments = List<Compartment>()
+    for label, edit compartment in log.compartments {
+      compartments.push(compartment.rebuild(name, label))
+    }
+
+    for edit times in log.deposits { times.sort() }
+    deposits = replace(edit log.deposits, [])
+    sites.push(Site { name, compartments, deposits, first_event: log.first_event })
+  }
+
+  sites.sort_by(site => site.name[..])
+  sites
+}
+
+// Uses up the events, to free their memory.
+fn CompartmentLog.rebuild(edit self, site: Str, label: Str) -> Compartment {
+  var deposits = replace(edit @deposits, []), pickups = replace(edit @pickups, [])
+  deposits.sort_by(event => event.time)
+  pickups.sort_by(event => event.time)
+  held = stays.pair(deposits, pickups) catch conflict {
+    fail match conflict {
+      :two_parcels(event) => Rejection {
+        line: event.line,
+        message: "this deposit puts two parcels in {describe(site, label)}",
+      }
+      :nothing_to_pick_up(event) => Rejection {
+        line: event.line,
+        message: "this pickup is from {describe(site, label)}, which is empty",
+      }
+    }
+  }
+
+  Compartment(@size, held)
+}
+
+fn Records.size_named(self, name: Str, line: Int) -> Size {
+  @size_names.find_where(known => known.equals_no_case_ascii(name)) else fail Rejection {
+    line,
+    message: "the size \"{name}\" isn't one of {@size_names.join(",")} (see --sizes)",
+  }
+}
+
+fn Records.moment_of(self, text: Str) -> Moment? {
+  // A bare date would parse as midnight, which says nothing of the order within a day.
+  if not text.has(':') and not text.has('T') { return none }
+  match (try zone.parse_iso8601(text)).moment_in(@local) {
+    :unique(moment) | :ambiguous(moment, _) | :skipped(_, moment) => moment
+  }
+}
+
+fn unlisted(row: EventRow, line: Int) -> Rejection {
+  Rejection {
+    line,
+    message: "{describe(row.site, row.compartment)} isn't in the compartments file",
+  }
+}
+
+fn describe(site: Str, compartment: Str) -> Text { "compartment \"{compartment}\" at \"{site}\"" }
