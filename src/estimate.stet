@@ -3,10 +3,12 @@ import ./days { Observation }
 import ./model { Rates }
 import ./poisson
 
-type Hundredths = Decimal(2)
+pub type Hundredths = Decimal(2)
 
 // A number of parcels that's an average, and so needn't be whole.
 pub type Parcels = Hundredths where it >= 0
+
+pub fn whole(count: Size) -> Parcels { Hundredths.units(100 * count) }
 
 pub data Estimate {
   full_days: Size,
@@ -19,7 +21,7 @@ pub fn Estimate.demand(self) -> Parcels {
   claim result.units == 100 * @seen + @lost.units
   claim result.units >= 100 * @seen
 
-  Hundredths.units(100 * @seen) + @lost
+  whole(@seen) + @lost
 }
 
 pub fn estimate(days: [Observation], rates: Rates) -> Estimate {

@@ -1,0 +1,33 @@
+import ./analysis { SizeEstimate }
+
+// Each size is its full days and its loss.
+fn site(name: Str, days: Size, seen: Size, sizes: [(Size, Parcels)]) -> Standing {
+  var estimates = List<SizeEstimate>()
+  for size, (full_days, lost) in sizes {
+    found = Estimate { full_days, seen, lost, is_lower_bound: full_days == days }
+    estimates.push(SizeEstimate { size, estimate: found })
+  }
+
+  Standing.of(SiteEstimate { name, days, sizes: estimates })
+}
+
+test "sites that always filled come first, and then the rest by their weekly loss" {
+  ranked = rank([
+    site("no events", 0, 0, [(0, 0)]),
+    site("never full", 28, 500, [(0, 0)]),
+    site("large always full", 28, 10, [(0, 0), (28, 0)]),
+    site("old", 28, 10, [(9, 40)]),
+    site("new", 7, 10, [(3, 20)]),
+    site("full", 28, 10, [(28, 0)]),
+    site("full and busy", 28, 90, [(28, 0)]),
+  ])
+
+  expect ranked.map(standing => standing.site.name).join(", ")
+    == "full and busy, full, new, old, large always full, never full, no events"
+}
+
+test "the worst size is one that always filled, or else the one that lost most" {
+  expect site("A", 28, 1, [(2, 5), (4, 9), (6, 9)]).worst_size() == 1
+  expect site("A", 28, 1, [(2, 5), (28, 0), (28, 0)]).worst_size() == 1
+  expect site("A", 28, 1, [(0, 0)]).worst_size() is none
+}
