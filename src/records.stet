@@ -1,5 +1,6 @@
 // Checks the rows of the planner's two files, and gathers them into sites.
 import csv
+import time
 import zone
 import ./occupancy { Compartment }
 import ./stays { Event }
@@ -33,6 +34,7 @@ pub type Records {
   size_names: List<Text>,  // smallest first
   local: zone.Zone,
   sites: Map<Text, SiteLog> = Map(),
+  dates: Set<time.Date> = Set(),  // the local dates that have an event
 }
 
 pub fn Records.new(take size_names: List<Text>, take local: zone.Zone) -> Records {
@@ -55,7 +57,7 @@ pub fn Records.add_compartment(edit self, row: CompartmentRow, line: Int) {
 }
 
 pub fn Records.add_event(edit self, row: EventRow, line: Int) {
-  time = @moment_of(row.time) else fail Rejection {
+  moment = @moment_of(row.time) else fail Rejection {
     line,
     message: "\"{row.time}\" isn't a date and time, such as 2026-03-02T14:05:00Z",
   }
@@ -72,16 +74,19 @@ pub fn Records.add_event(edit self, row: EventRow, line: Int) {
   }
 
   if row.event.equals_no_case_ascii("deposit") {
-    compartment.deposits.push(Event { time, line })
-    site.deposits[parcel_size].push(time)
+    compartment.deposits.push(Event { time: moment, line })
+    site.deposits[parcel_size].push(moment)
   } else if row.event.equals_no_case_ascii("pickup") {
-    compartment.pickups.push(Event { time, line })
+    compartment.pickups.push(Event { time: moment, line })
   } else {
     fail Rejection { line, message: "the event is \"{row.event}\", and not deposit or pickup" }
   }
 
-  site.first_event = min(site.first_event else time, time)
+  site.first_event = min(site.first_event else moment, moment)
+  @dates.add(@local.to_local(moment).date)
 }
+
+pub fn Records.event_dates(self) -> List<time.Date> { @dates.keys().sorted() }
 
 // Rebuilds each compartment's history. The sites come out in order of name.
 pub fn Records.into_sites(take self) -> List<Site> {

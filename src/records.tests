@@ -1,4 +1,3 @@
-import time
 import tzdata
 
 const two_doors = "A,1,S\nA,2,M\n"

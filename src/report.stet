@@ -1,0 +1,64 @@
+// Lays out the ranked sites.
+import unicode
+import ./estimate { Estimate, Parcels }
+import ./ranking { Standing }
+
+const lower_bound_note = """
+  >= marks a lower bound. Some days that filled had no days with room to be compared with, so
+  nothing is counted as lost on them, and the true figure may be far higher.
+  """
+
+pub fn as_tables(ranked: [Standing], size_names: [Text]) -> Text {
+  var text = "Sites ranked for extra columns of doors\n{ranking_table(ranked, size_names)}"
+  text.add("\nDemand by size\n{size_table(ranked, size_names)}")
+  if ranked.any(standing => standing.total.is_lower_bound) { text.add("\n{lower_bound_note}\n") }
+  text
+}
+
+fn ranking_table(ranked: [Standing], size_names: [Text]) -> Text {
+  var rows: List<List<Text>> = [
+    ["Rank", "Site", "Days", "Seen", "Lost", "Lost a week", "Worst size"],
+  ]
+  for index, standing in ranked {
+    rows.push([
+      "{index + 1}",
+      standing.site.name,
+      "{standing.site.days}",
+      "{standing.total.seen}",
+      figure(standing.total.lost, standing.total),
+      figure(standing.lost_per_week, standing.total),
+      advice(standing, size_names),
+    ])
+  }
+
+  unicode.format_table(rows, [:right, :left, :right, :right, :right, :right, :left])
+}
+
+fn advice(standing: Standing, size_names: [Text]) -> Text {
+  if standing.site.days == 0 { return "no events" }
+  if standing.always_filled { return "all (always filled)" }
+  size = standing.worst_size() else return "none"
+  size_names[size]
+}
+
+fn size_table(ranked: [Standing], size_names: [Text]) -> Text {
+  var rows: List<List<Text>> = [["Site", "Size", "Full days", "Seen", "Lost", "Demand"]]
+  for standing in ranked {
+    for part in standing.site.sizes {
+      rows.push([
+        standing.site.name,
+        size_names[part.size],
+        "{part.estimate.full_days}/{standing.site.days}",
+        "{part.estimate.seen}",
+        figure(part.estimate.lost, part.estimate),
+        figure(part.estimate.demand(), part.estimate),
+      ])
+    }
+  }
+
+  unicode.format_table(rows, [:left, :left, :right, :right, :right, :right])
+}
+
+fn figure(parcels: Parcels, source: Estimate) -> Text {
+  if source.is_lower_bound { ">= {parcels}" } else { "{parcels}" }
+}
