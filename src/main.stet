@@ -18,6 +18,7 @@ data Options {
   events: cli.File,  // a CSV file with time, site, compartment, event and, optionally, parcel_size
   sizes: Text = "XS,S,M,L,XL",  // the names of the sizes, smallest first
   zone: Text = "UTC",  // the sites' time zone, such as Europe/Paris
+  csv: Bool,  // print CSV, with a row for each site and size
 }
 
 Options is cli.Cli { compartments as "COMPARTMENTS", events as "EVENTS" }
@@ -86,7 +87,12 @@ fn run(options: Options) {
 
   estimates = analysis.analyze(sites, size_names.size, days.calendar(first, last, local))
   ranked = ranking.rank(estimates.map(site => Standing.of(site)))
-  output = "{first} to {last} ({options.zone})\n\n{report.as_tables(ranked, size_names)}"
+  output = if options.csv {
+    report.as_csv(ranked, size_names)
+  } else {
+    "{first} to {last} ({options.zone})\n\n{report.as_tables(ranked, size_names)}"
+  }
+
   io.with_stdout(printer => printer(output)) catch e {
     fail Failure.write_failed("the output is incomplete: {e.text()}")
   }

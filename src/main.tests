@@ -63,6 +63,29 @@ test "the report ranks the sites and gives each size's demand" with scenarios {
   })
 }
 
+test "--csv gives the same figures" with scenarios {
+  with_tool(() => {
+    expect run_command("doors log --csv") == CommandResult {
+      stdout: """
+        rank,site,size,days,full_days,seen,lost,demand,kind
+        1,Market,M,8,8,1,0.00,1.00,lower_bound
+        2,Station,S,8,0,0,0.00,0.00,estimate
+        2,Station,L,8,1,1,0.39,1.39,estimate
+        3,Library,S,8,0,1,0.00,1.00,estimate
+        4,Depot,S,0,0,0,0.00,0.00,lower_bound
+
+        """,
+    }
+  })
+}
+
+test "a site's name can't run as a formula in a spreadsheet" with scenarios {
+  with_tool(() => {
+    write_file("doors", compartments.replace("Depot", "=1+1"))
+    expect run_command("doors log --csv").stdout.contains(`"4","'=1+1","S"`)
+  })
+}
+
 test "a log that puts two parcels in one compartment is rejected" with scenarios {
   with_tool(() => {
     expect run_log("{events}\n2026-03-05T10:00Z,Market,1,deposit")

@@ -1,4 +1,5 @@
 // Lays out the ranked sites.
+import csv
 import unicode
 import ./estimate { Estimate, Parcels }
 import ./ranking { Standing }
@@ -61,4 +62,27 @@ fn size_table(ranked: [Standing], size_names: [Text]) -> Text {
 
 fn figure(parcels: Parcels, source: Estimate) -> Text {
   if source.is_lower_bound { ">= {parcels}" } else { "{parcels}" }
+}
+
+// Has one row for each site and size, in the order of the ranking.
+pub fn as_csv(ranked: [Standing], size_names: [Text]) -> Text {
+  var writer = csv.Writer.for_people(',', line_ending: :lf)
+  writer.write_row(["rank", "site", "size", "days", "full_days", "seen", "lost", "demand", "kind"])
+  for index, standing in ranked {
+    for part in standing.site.sizes {
+      writer.write_row([
+        "{index + 1}",
+        standing.site.name,
+        size_names[part.size],
+        "{standing.site.days}",
+        "{part.estimate.full_days}",
+        "{part.estimate.seen}",
+        "{part.estimate.lost}",
+        "{part.estimate.demand()}",
+        if part.estimate.is_lower_bound { "lower_bound" } else { "estimate" },
+      ])
+    }
+  }
+
+  writer.take_text()
 }
