@@ -5,9 +5,11 @@ import cli
 import csv
 import io
 import system
+import time
 import tzdata
 import ./analysis
 import ./days
+import ./period { Period }
 import ./ranking { Standing }
 import ./records { CompartmentRow, EventRow, Records, Rejection }
 import ./report
@@ -18,10 +20,19 @@ data Options {
   events: cli.File,  // a CSV file with time, site, compartment, event and, optionally, parcel_size
   sizes: Text = "XS,S,M,L,XL",  // the names of the sizes, smallest first
   zone: Text = "UTC",  // the sites' time zone, such as Europe/Paris
+  from: time.Date?,  // the first day to analyze (the log's first by default)
+  to: time.Date?,  // the last day to analyze (the log's last by default)
   csv: Bool,  // print CSV, with a row for each site and size
 }
 
-Options is cli.Cli { compartments as "COMPARTMENTS", events as "EVENTS" }
+Options is cli.Cli {
+  compartments as "COMPARTMENTS",
+  events as "EVENTS",
+  sizes as "--sizes NAMES",
+  zone as "--zone ZONE",
+  from as "--from DATE",
+  to as "--to DATE"
+}
 
 // Each of these holds the message for the user.
 type Failure = rejected(Text) | cannot_start(Text) | write_failed(Text)
@@ -72,6 +83,21 @@ fn rejected(file: cli.File, rejection: Rejection) -> Failure {
   :rejected("{file.text()}: line {rejection.line}: {rejection.message}")
 }
 
+fn choose_period(options: Options, dates: [time.Date]) -> Period {
+  if dates.is_empty() {
+    fail Failure.rejected("{options.events.text()}: there are no events")
+  }
+
+  chosen = Period.choose(dates, options.from, options.to)
+    else fail Failure.cannot_start("--from and --to leave no days to analyze")
+  if chosen.suspect_gap(dates) is some(gap) {
+    silence = "no site has an event between {gap.first} and {gap.last}"
+    io.print_error("locker-demand: warning: {silence}, and those days count (see --from and --to)")
+  }
+
+  chosen
+}
+
 fn run(options: Options) {
   size_names = parse_sizes(options.sizes)
   local = tzdata.load(options.zone)
@@ -82,15 +108,15 @@ fn run(options: Options) {
   read_rows<EventRow>(options.events, (row, line) => read.add_event(row, line))
   dates = read.event_dates()
   sites = read.into_sites() catch rejection { fail rejected(options.events, rejection) }
-  (some(first), some(last)) = (dates.first(), dates.last())
-    else fail Failure.rejected("{options.events.text()}: there are no events")
+  chosen = choose_period(options, dates)
 
-  estimates = analysis.analyze(sites, size_names.size, days.calendar(first, last, local))
+  calendar = days.calendar(chosen.first, chosen.last, local)
+  estimates = analysis.analyze(sites, size_names.size, calendar)
   ranked = ranking.rank(estimates.map(site => Standing.of(site)))
   output = if options.csv {
     report.as_csv(ranked, size_names)
   } else {
-    "{first} to {last} ({options.zone})\n\n{report.as_tables(ranked, size_names)}"
+    "{chosen.first} to {chosen.last} ({options.zone})\n\n{report.as_tables(ranked, size_names)}"
   }
 
   io.with_stdout(printer => printer(output)) catch e {

@@ -118,6 +118,24 @@ test "the zone decides where days end" with scenarios {
   })
 }
 
+test "events before --from still fill compartments, but aren't counted" with scenarios {
+  with_tool(() => {
+    expect run_command("doors log --from 2026-03-03 --to 2026-03-05 --csv").stdout
+      .contains("1,Market,M,3,3,0,0.00,0.00,lower_bound\n")
+    expect run_command("doors log --from 2026-03-10")
+      == refusal(2, "--from and --to leave no days to analyze")
+  })
+}
+
+test "a date far in the future gets a warning, and --to leaves it out" with scenarios {
+  with_tool(() => {
+    expect run_log("{events}\n2062-03-09T10:00Z,Market,1,pickup").stderr
+      == "locker-demand: warning: no site has an event between 2026-03-09 and 2062-03-09, "
+        + "and those days count (see --from and --to)\n"
+    expect run_command("doors other --to 2026-03-09") == run_command("doors log")
+  })
+}
+
 test "a bad command line exits with 2" with scenarios {
   with_tool(() => {
     expect run_command("doors x") == refusal(2, `"x": no such file or folder`)

@@ -1,0 +1,31 @@
+// Chooses the days to analyze.
+import time { Date }
+
+// From `first` through `last`.
+pub data Period { first: Date, last: Date } where first <= last
+
+// A silence this long across every site is more likely a hole in the log, or a mistyped date.
+const suspect_gap_days = 7
+
+// An end that isn't given is the log's. Returns none if that leaves no days. `dates` is sorted.
+pub fn Period.choose(dates: [Date], from: Date?, to: Date?) -> Period? {
+  first = from else try dates.first()
+  last = to else try dates.last()
+  if first <= last { Period { first, last } } else { none }
+}
+
+// Returns the dates on either side of the period's longest silence, if it's suspect.
+pub fn Period.suspect_gap(self, dates: [Date]) -> Period? {
+  var longest: Period? = none, longest_days = suspect_gap_days - 1
+  for index in 1..dates.size {
+    (before, after) = (dates[index - 1], dates[index])
+    first_silent = max(before.day_number() + 1, @first.day_number())
+    last_silent = min(after.day_number() - 1, @last.day_number())
+    if last_silent - first_silent + 1 > longest_days {
+      longest = Period { first: before, last: after }
+      longest_days = last_silent - first_silent + 1
+    }
+  }
+
+  longest
+}

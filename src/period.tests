@@ -1,0 +1,19 @@
+fn march(day: Int) -> Date { Date { year: 2026, month: 3, day } }
+
+fn between(first: Int, last: Int) -> Period { Period { first: march(first), last: march(last) } }
+
+test "the period is the log's, unless an end is given" {
+  dates = [march(2), march(9)]
+  expect Period.choose(dates, none, none) == between(2, 9)
+  expect Period.choose(dates, march(9), none) == between(9, 9)
+  expect Period.choose(dates, none, march(12)) == between(2, 12)
+  expect Period.choose(dates, march(10), none) is none
+}
+
+test "a silent week inside the period is suspect" {
+  dates = [march(1), march(8), march(16), march(31)]
+  expect between(1, 8).suspect_gap(dates) is none
+  expect between(1, 20).suspect_gap(dates) == between(8, 16)
+  expect between(1, 31).suspect_gap(dates) == between(16, 31)
+  expect between(25, 31).suspect_gap(dates) is none
+}
