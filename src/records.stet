@@ -137,9 +137,14 @@ fn Records.size_named(self, name: Str, line: Int) -> Size {
 fn Records.moment_of(self, text: Str) -> Moment? {
   // A bare date would parse as midnight, which says nothing of the order within a day.
   if not text.has(':') and not text.has('T') { return none }
-  match (try zone.parse_iso8601(text)).moment_in(@local) {
-    :unique(moment) | :ambiguous(moment, _) | :skipped(_, moment) => moment
+  moment = match (try zone.parse_iso8601(text)).moment_in(@local) {
+    :unique(only) => only
+    :ambiguous(first, _) => first
+    :skipped(_, later) => later
   }
+
+  // An offset can put a time before the first day that the calendar has.
+  if moment < @local.start_of_day(@local.to_local(moment).date) { none } else { moment }
 }
 
 fn unlisted(row: EventRow, line: Int) -> Rejection {

@@ -64,3 +64,8 @@ test "an impossible history is rejected, at the later event" {
   expect rejection(two_doors, "2026-03-02T10:00Z,A,1,pickup,\n2026-03-03T10:00Z,A,1,pickup,")
     == `3: this pickup is from compartment "1" at "A", which is empty`
 }
+
+test "a deposit that falls on no day is rejected, and not dropped" {
+  expect rejection(two_doors, "0000-01-01T00:00+05:00,A,1,deposit,")
+    == `2: "0000-01-01T00:00+05:00" isn't a date and time, such as 2026-03-02T14:05:00Z`
+}
