@@ -1,4 +1,5 @@
 // These tests run the real main on a simulated machine.
+import random
 import server/scenarios { CommandResult, run_command, start_command, write_file }
 
 const compartments = """
@@ -151,5 +152,121 @@ test "a reader that goes away ends the tool with 141" with scenarios {
     process = start_command("doors log")
     process.close_output()
     expect process.wait_for_exit(1m) == 141
+  })
+}
+
+// The rest compares the command with a model of two sites, written from the spec. Time moves in
+// ticks of 12 hours, so events often tie, or fall on midnight.
+table Door | site: Str | size: Int {
+  a1       | "A"       | 0
+  a2       | "A"       | 0
+  a3       | "A"       | 1
+  b1       | "B"       | 0
+  b2       | "B"       | 2
+}
+
+const size_letters: List<Text> = ["S", "M", "L"]
+
+// `use` empties a full compartment, or fills an empty one.
+type Step = wait | use(door: Door, is_small_parcel: Bool)
+
+type World {
+  held: List<Bool>,              // by door
+  ticks: List<List<Bool>> = [],  // `held` at the end of each tick
+  rows: List<Text> = [],
+  deposits: List<(Text, Int)> = [],  // site and parcel size
+}
+
+fn World.log(edit self, door: Door, event: Str, parcel_size: Str = "") {
+  time = Moment.from_seconds(1_772_409_600) + 12h * @ticks.size
+  @rows.push("{time},{door.site},{door.name},{event},{parcel_size}")
+}
+
+fn World.use(edit self, door: Door, is_small_parcel: Bool) {
+  if @held[Int(door)] {
+    @log(door, "pickup")
+  } else {
+    size = if is_small_parcel { 0 } else { door.size }
+    @log(door, "deposit", size_letters[size])
+    @deposits.push((door.site, size))
+  }
+
+  @held[Int(door)] = not @held[Int(door)]
+}
+
+// Every door is used in the first tick, so that both sites are in service throughout, and the log
+// ends in the second tick of a day.
+fn play(steps: [Step]) -> World {
+  var world = World { held: List.filled(5, false) }
+  for door in Door.all { world.use(door, false) }
+  for step in steps {
+    match step {
+      :wait => world.ticks.push(world.held)
+      :use(door, is_small_parcel) => world.use(door, is_small_parcel)
+    }
+  }
+
+  if world.ticks.size % 2 == 0 { world.ticks.push(world.held) }
+  world.use(:a1, false)
+  world.ticks.push(world.held)
+  world
+}
+
+fn World.full_days(self, site: Str, size: Int) -> Int {
+  fitting = Door.all.filter(door => door.site == site and door.size >= size)
+  @ticks.chunks(2).filter(day => day.any(held => fitting.all(door => held[Int(door)]))).size
+}
+
+fn run_rows(rows: [Text], seed: Int) -> CommandResult {
+  var rng = random.new(seed), shuffled = copy rows
+  var doors = Door.all.map(door => "{door.site},{door.name},{size_letters[door.size]}")
+  rng.shuffle(edit shuffled)
+  rng.shuffle(edit doors)
+  write_file("doors", "site,compartment,size\n{doors.join("\n")}")
+  write_file("log", "time,site,compartment,event,parcel_size\n{shuffled.join("\n")}")
+  run_command("doors log --csv")
+}
+
+test "the report follows the rules, whatever the order of the rows" (steps: List<Step>, seed: u8)
+    with scenarios {
+  world = play(steps)
+  with_tool(() => {
+    outcome = run_rows(world.rows, seed)
+    expect outcome.exit_code == 0 and outcome == run_rows(world.rows, -1)
+    rows = csv.rows(outcome.stdout, ',')[1..]
+    expect rows.map(row => row[1] + row[2]).sorted() == ["AM", "AS", "BL", "BS"]
+    for row in rows {
+      [_, site, letter, days, full_days, seen, lost, demand, kind] = row else panic("nine cells")
+      size = size_letters.find(letter) else panic("that's a size")
+      deposits = world.deposits.count(deposit => deposit == (site, size))
+      expect days == "{world.ticks.size / 2}" and seen == "{deposits}"
+      expect full_days == "{world.full_days(site, size)}"
+      expect demand.to_float() is some(parcels) and parcels >= F64(deposits)
+      if full_days == days { expect kind == "lower_bound" and demand == "{deposits}.00" }
+      if full_days == "0" { expect kind == "estimate" and lost == "0.00" }
+    }
+  })
+}
+
+test "a deposit into any full compartment is rejected" (steps: List<Step>, door: Door, seed: u8)
+    with scenarios {
+  var world = play(steps)
+  if not world.held[Int(door)] { world.use(door, false) }
+  world.log(door, "deposit")
+  with_tool(() => {
+    outcome = run_rows(world.rows, seed)
+    expect outcome.exit_code == 1 and outcome.stdout == ""
+    expect outcome.stderr.contains("two parcels in compartment \"{door.name}\"")
+  })
+}
+
+test "a damaged log is read or rejected" (position: u16, new_byte: u8?) with scenarios {
+  var log = copy events.bytes
+  index = Int(position) % log.size
+  if new_byte is some(byte) { log[index] = byte } else { log.truncate(index) }
+  with_tool(() => {
+    write_file("log", log)
+    outcome = run_command("doors log --from 2026-03-01 --to 2026-03-31")
+    expect outcome.exit_code == if outcome.stdout.is_empty() { 1 } else { 0 }
   })
 }

@@ -1,0 +1,54 @@
+#!/usr/bin/env python3
+"""Simulates a year at 200 sites, and compares the estimates with what was really turned away.
+
+Pickups come after each day's deliveries, and there's one size, so the model's assumptions hold.
+"""
+import csv
+import datetime
+import os
+import random
+import subprocess
+
+SITES, DAYS, DOORS = 200, 364, 20
+EFFECTS = [1.3, 1.2, 1.1, 1.0, 1.0, 0.6, 0.0]
+random.seed(1)
+
+
+def poisson(rate):
+    count, clock = 0, random.expovariate(1)
+    while clock < rate:
+        count, clock = count + 1, clock + random.expovariate(1)
+    return count
+
+
+lost = {}
+with open("doors.csv", "w") as doors, open("log.csv", "w") as log:
+    doors.write("site,compartment,size\n")
+    log.write("time,site,compartment,event\n")
+    for number in range(SITES):
+        site, level = f"site{number}", 5 + 12 * number / SITES
+        doors.writelines(f"{site},{door},M\n" for door in range(DOORS))
+        free, held, lost[site] = list(range(DOORS)), [], 0
+        for day in range(DAYS):
+            date = datetime.date(2026, 1, 5) + datetime.timedelta(day)
+            demand = poisson(level * EFFECTS[day % 7])
+            lost[site] += max(demand - len(free), 0)
+            for _ in range(min(demand, len(free))):
+                held.append(free.pop())
+                log.write(f"{date}T10:00Z,{site},{held[-1]},deposit\n")
+            for door in [door for door in held if random.random() < 0.6]:
+                held.remove(door)
+                free.append(door)
+                log.write(f"{date}T18:00Z,{site},{door},pickup\n")
+
+command = [os.environ["PROGRAM"], "doors.csv", "log.csv", "--csv"]
+rows = list(csv.DictReader(subprocess.check_output(command, text=True).splitlines()))
+assert sorted(row["site"] for row in rows) == sorted(lost)
+assert all(row["kind"] == "estimate" for row in rows)
+
+estimated, actual = sum(float(row["lost"]) for row in rows), sum(lost.values())
+print(f"estimated {estimated:.0f}, really lost {actual}")
+assert abs(estimated / actual - 1) < 0.03
+
+worst_quarter = sorted(lost, key=lost.get)[-SITES // 4:]
+assert all(row["site"] in worst_quarter for row in rows[:10])
