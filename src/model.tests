@@ -117,3 +117,14 @@ test "the true rates are recovered from days that were cut off" {
     }
   }
 }
+
+test "the fit settles, whatever the counts" (drawn: [List<(u16, Bool)>; 4]) {
+  sites = drawn.map(site => {
+    words = site.map(((count, is_full)) => if is_full { "{count}+" } else { "{count}" })
+    Week.of(observations(words.join(" ")))
+  })
+
+  for rates in fit(sites) {
+    expect rates.all(rate => rate is none or (rate is some(value) and value.is_finite()))
+  }
+}
