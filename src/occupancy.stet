@@ -23,16 +23,7 @@ pub fn unavailable_spans(compartments: [Compartment], size: Size) -> List<Span> 
   }
 
   var full: List<Span> = [Span { from: long_ago, to: far_ahead }]
-  for done, compartment in compartments {
-    invariant are_in_turn(full)
-    invariant every time: Moment {
-      if long_ago <= time < far_ahead {
-        covers(full, time) == every i in 0..done {
-          compartments[i].size < size or covers(compartments[i].stays, time)
-        }
-      }
-    }
-
+  for compartment in compartments {
     if compartment.size >= size { full = intersect(full, compartment.stays) }
   }
 

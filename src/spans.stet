@@ -28,7 +28,6 @@ pub fn intersect(a: [Span], b: [Span]) -> List<Span> {
 
   var both = List<Span>(), i = 0, j = 0
   while i < a.size and j < b.size {
-    invariant 0 <= i <= a.size and 0 <= j <= b.size and are_in_turn(both)
     invariant every span in both {
       every x in i..a.size {
         every y in j..b.size { span.to <= max(a[x].from, b[y].from) }

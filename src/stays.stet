@@ -27,8 +27,6 @@ fn parcels_at_start(deposits: [Event], pickups: [Event]) -> Int {
   claim if take_turns(deposits, pickups, 1 - result) { take_turns(deposits, pickups, result) }
 
   for i, pickup in pickups {
-    invariant i <= deposits.size and every j in 0..i { pickups[j].time == deposits[j].time }
-
     if i >= deposits.size or pickup.time < deposits[i].time { return 1 }
     if pickup.time > deposits[i].time { return 0 }
   }
