@@ -1,20 +1,7 @@
 # Notes
 
 ## Open questions about the spec
-- **Should the model use how long a day was full?** The spec reads any full day as "at least this
-  many", and the program does that. It overstates losses when a size fills through other sizes'
-  overflow or gets room again during deliveries (README.md has figures). A model of the hours with
-  room should do better, but it would need delivery times, and it isn't the spec's.
-- **Whose weekday effects?** Each size is fitted by itself, with a level for each site and weekday
-  effects that the sites share. So a site that fills every Monday still gets an estimate, from how
-  busy Mondays are elsewhere. The cost is that a site with an unusual week is fitted badly.
-- **Where does a site that always filled rank?** Its loss has no estimate, but it's the plainest
-  case for more doors, so it comes first.
-- **What if only the larger sizes always filled?** The site is ranked by its lower bound, which
-  may be too low, and its figures are marked. Ranking it first would favor any site whose one large
-  door is always taken.
-- **Is demand by the parcel's size or the compartment's?** By the parcel's, if the log gives it.
-  Otherwise a small parcel that overflowed into a medium compartment counts as medium.
+None.
 
 ## Rules that must always hold
 1. A log that puts two parcels in one compartment is rejected, and a consistent log never is.
@@ -27,6 +14,12 @@
 7. The order of the rows in the files doesn't change the answer.
 
 ## Other rules
+- Any full day means "at least this many", however long it was full.
+- Each size is fitted by itself, and the sites share their weekday effects. So a site that fills
+  every Monday still gets an estimate, from how busy Mondays are elsewhere.
+- A site that always filled ranks first. One where only the larger sizes always filled ranks by its
+  lower bound.
+- Demand goes by the parcel's size where the log gives it, and else by the compartment's.
 - A compartment whose first event is a pickup held a parcel from before the log. One with no events
   is taken to be empty throughout. Any other pickup from an empty compartment is rejected.
 - Events at the same instant are taken in whichever order is possible, and being full for no time
