@@ -155,6 +155,190 @@ test "a reader that goes away ends the tool with 141" with scenarios {
   })
 }
 
+// `deposits` has a count for each day from Monday 2 March on. Those parcels stay from 10 to 18.
+data Column { site: Text, size: Text, doors: Int, deposits: Text }
+
+const library = Column {
+  site: "Library",
+  size: "M",
+  doors: 3,
+  deposits: "3 1 1 2 1 1 0 1 2 1 1 1 3",
+}
+
+const station = Column {
+  site: "Station",
+  size: "M",
+  doors: 2,
+  deposits: "2 2 2 2 2 2 0 2 2 2 2 2 2",
+}
+
+fn write_columns(columns: [Column]) {
+  var doors = "site,compartment,size\n", log = "time,site,compartment,event\n"
+  for column in columns {
+    for number in 0..column.doors {
+      door = "{column.site},{column.size}{number + 1}"
+      doors.add("{door},{column.size}\n")
+      for day, count in column.deposits.words().list() {
+        if number >= (count.to_int() else panic("that's a count")) { continue }
+        date = "2026-03-{(day + 2).zero_pad(2)}"
+        log.add("{date} 10:00,{door},deposit\n{date} 18:00,{door},pickup\n")
+      }
+    }
+  }
+
+  write_file("doors", doors)
+  write_file("log", log)
+}
+
+const lower_bound_note = """
+  >= marks a lower bound. Some days that filled had no days with room to be compared with, so
+  nothing is counted as lost on them, and the true figure may be far higher.
+  """
+
+test "a site that fills on every delivery day ranks first" with scenarios {
+  with_tool(() => {
+    write_columns([station, library])
+    expect run_command("doors log") == CommandResult {
+      stdout: """
+        2026-03-02 to 2026-03-14 (UTC)
+
+        Sites ranked for extra columns of doors
+        Rank  Site     Days  Seen     Lost  Lost a week  Worst size
+           1  Station    13    24  >= 0.00      >= 0.00  all (always filled)
+           2  Library    13    18     1.75         0.94  M
+
+        Demand by size
+        Site     Size  Full days  Seen     Lost    Demand
+        Station  M         12/13    24  >= 0.00  >= 24.00
+        Library  M          2/13    18     1.75     19.75
+
+        {lower_bound_note}
+
+        """,
+    }
+
+    expect run_command("doors log --csv") == CommandResult {
+      stdout: """
+        rank,site,size,days,full_days,seen,lost,demand,kind
+        1,Station,M,13,12,24,0.00,24.00,lower_bound
+        2,Library,M,13,2,18,1.75,19.75,estimate
+
+        """,
+    }
+  })
+}
+
+test "each site has its own delivery weekdays" with scenarios {
+  with_tool(() => {
+    write_columns([
+      Column { ..station, deposits: "2 2 2 2 2 0 0 2 2 2 2 2" },
+      Column { ..library, deposits: "3 1 1 2 1 1 1 1 2 1 1 1 3 1" },
+    ])
+    expect run_command("doors log") == CommandResult {
+      stdout: """
+        2026-03-02 to 2026-03-15 (UTC)
+
+        Sites ranked for extra columns of doors
+        Rank  Site     Days  Seen     Lost  Lost a week  Worst size
+           1  Station    14    20  >= 0.00      >= 0.00  all (always filled)
+           2  Library    14    20     1.75         0.88  M
+
+        Demand by size
+        Site     Size  Full days  Seen     Lost    Demand
+        Station  M         10/14    20  >= 0.00  >= 20.00
+        Library  M          2/14    20     1.75     21.75
+
+        {lower_bound_note}
+
+        """,
+    }
+  })
+}
+
+test "one delivery day with room takes the mark away" with scenarios {
+  with_tool(() => {
+    write_columns([Column { ..station, deposits: "2 2 2 2 2 2 0 2 2 1 2 2 2" }, library])
+    expect run_command("doors log") == CommandResult {
+      stdout: """
+        2026-03-02 to 2026-03-14 (UTC)
+
+        Sites ranked for extra columns of doors
+        Rank  Site     Days  Seen   Lost  Lost a week  Worst size
+           1  Station    13    23  54.94        29.58  M
+           2  Library    13    18   1.76         0.95  M
+
+        Demand by size
+        Site     Size  Full days  Seen   Lost  Demand
+        Station  M         11/13    23  54.94   77.94
+        Library  M          2/13    18   1.76   19.76
+
+        """,
+    }
+  })
+}
+
+test "a size that fills on every delivery day is the worst" with scenarios {
+  with_tool(() => {
+    write_columns([
+      Column { ..station, size: "S", deposits: "2 1 1 1 1 1 0 1 1 1 1 2 1" },
+      Column { ..station, size: "L", doors: 1, deposits: "1 1 1 1 1 1 0 1 1 1 1 1 1" },
+      Column { ..library, deposits: "3 1 3 2 1 1 0 1 3 1 1 1 3" },
+    ])
+    expect run_command("doors log") == CommandResult {
+      stdout: """
+        2026-03-02 to 2026-03-14 (UTC)
+
+        Sites ranked for extra columns of doors
+        Rank  Site     Days  Seen     Lost  Lost a week  Worst size
+           1  Library    13    21     3.50         1.88  M
+           2  Station    13    26  >= 1.75      >= 0.94  L
+
+        Demand by size
+        Site     Size  Full days  Seen     Lost    Demand
+        Library  M          4/13    21     3.50     24.50
+        Station  S          2/13    14     1.75     15.75
+        Station  L         12/13    12  >= 0.00  >= 12.00
+
+        {lower_bound_note}
+
+        """,
+    }
+  })
+}
+
+test "sites that always filled go by their deposits, whatever their weekdays" with scenarios {
+  with_tool(() => {
+    write_columns([
+      station,
+      library,
+      Column { site: "Kiosk", size: "M", doors: 1, deposits: "1 1 1 1 1 1 1 1 1 1 1 1 1" },
+      Column { site: "Annex", size: "M", doors: 1, deposits: "" },
+    ])
+    expect run_command("doors log") == CommandResult {
+      stdout: """
+        2026-03-02 to 2026-03-14 (UTC)
+
+        Sites ranked for extra columns of doors
+        Rank  Site     Days  Seen     Lost  Lost a week  Worst size
+           1  Station    13    24  >= 0.00      >= 0.00  all (always filled)
+           2  Kiosk      13    13  >= 0.00      >= 0.00  all (always filled)
+           3  Library    13    18     1.75         0.94  M
+           4  Annex       0     0  >= 0.00      >= 0.00  no events
+
+        Demand by size
+        Site     Size  Full days  Seen     Lost    Demand
+        Station  M         12/13    24  >= 0.00  >= 24.00
+        Kiosk    M         13/13    13  >= 0.00  >= 13.00
+        Library  M          2/13    18     1.75     19.75
+        Annex    M           0/0     0  >= 0.00   >= 0.00
+
+        {lower_bound_note}
+
+        """,
+    }
+  })
+}
+
 // The rest compares the command with a model of two sites, written from the spec. Time moves in
 // ticks of 12 hours, so events often tie, or fall on midnight.
 table Door | site: Str | size: Int {
