@@ -354,12 +354,16 @@ const size_letters: List<Text> = ["S", "M", "L"]
 // `use` empties a full compartment, or fills an empty one.
 type Step = wait | use(door: Door, is_small_parcel: Bool)
 
+data Deposit { site: Text, size: Int, day: Int }
+
 type World {
   held: List<Bool>,              // by door
   ticks: List<List<Bool>> = [],  // `held` at the end of each tick
   rows: List<Text> = [],
-  deposits: List<(Text, Int)> = [],  // site and parcel size
+  deposits: List<Deposit> = [],
 }
+
+fn World.today(self) -> Int { @ticks.size / 2 }  // Day 0 is Monday 2 March.
 
 fn World.log(edit self, door: Door, event: Str, parcel_size: Str = "") {
   time = Moment.from_seconds(1_772_409_600) + 12h * @ticks.size
@@ -372,7 +376,7 @@ fn World.use(edit self, door: Door, is_small_parcel: Bool) {
   } else {
     size = if is_small_parcel { 0 } else { door.size }
     @log(door, "deposit", size_letters[size])
-    @deposits.push((door.site, size))
+    @deposits.push(Deposit { site: door.site, size, day: @today() })
   }
 
   @held[Int(door)] = not @held[Int(door)]
@@ -396,9 +400,23 @@ fn play(steps: [Step]) -> World {
   world
 }
 
-fn World.full_days(self, site: Str, size: Int) -> Int {
+fn World.is_full(self, site: Str, size: Int, day: Int) -> Bool {
   fitting = Door.all.filter(door => door.site == site and door.size >= size)
-  @ticks.chunks(2).filter(day => day.any(held => fitting.all(door => held[Int(door)]))).size
+  @ticks[2 * day..2 * day + 2].any(held => fitting.all(door => held[Int(door)]))
+}
+
+fn World.full_days(self, site: Str, size: Int) -> Int {
+  List.filled_by(@today(), day => @is_full(site, size, day)).count(is_full => is_full)
+}
+
+// The period runs from day `first` to the world's last.
+fn World.always_filled(self, site: Str, size: Int, first: Int) -> Bool {
+  taken = @deposits.filter(deposit => deposit.site == site)
+  opened = taken.first()?.day else return false
+  weekdays = taken.filter(deposit => deposit.day >= first).map(deposit => deposit.day % 7)
+  every day in max(first, opened)..@today() {
+    if weekdays.is_empty() or weekdays.has(day % 7) { @is_full(site, size, day) }
+  }
 }
 
 fn run_rows(rows: [Text], seed: Int) -> CommandResult {
@@ -422,12 +440,91 @@ test "the report follows the rules, whatever the order of the rows" (steps: List
     for row in rows {
       [_, site, letter, days, full_days, seen, lost, demand, kind] = row else panic("nine cells")
       size = size_letters.find(letter) else panic("that's a size")
-      deposits = world.deposits.count(deposit => deposit == (site, size))
+      deposits = world.deposits.count(deposit => deposit.site == site and deposit.size == size)
       expect days == "{world.ticks.size / 2}" and seen == "{deposits}"
       expect full_days == "{world.full_days(site, size)}"
       expect demand.to_float() is some(parcels) and parcels >= F64(deposits)
       if full_days == days { expect kind == "lower_bound" and demand == "{deposits}.00" }
       if full_days == "0" { expect kind == "estimate" and lost == "0.00" }
+    }
+  })
+}
+
+// What a site takes in a day. A pickup comes in the evening, except after `fill_and_keep`.
+type Load = fill | fill_and_keep | fill_with_small | largest_only | smallest_only | nothing
+type DayNumber = Int where 0 <= it < 28
+
+// Random steps seldom fill a site for weeks on end, so here each site follows a routine.
+data Routine { usual: Load, is_closed: [Bool; 7], exceptions: [(DayNumber, Load); 2] }
+
+fn Routine.delivers(self, door: Door, day: Int) -> Bool {
+  match @load(day) {
+    :fill | :fill_and_keep | :fill_with_small => true
+    :largest_only => door.size > 0
+    :smallest_only => door.size == 0
+    :nothing => false
+  }
+}
+
+fn Routine.load(self, day: Int) -> Load {
+  if @exceptions.first_where(exception => exception.0 == day) is some((_, load)) { return load }
+  if @is_closed[day % 7] { :nothing } else { @usual }
+}
+
+fn follow(a: Routine, b: Routine, last_day: Int) -> World {
+  var world = World { held: List.filled(5, false) }
+  for day in 0..=last_day {
+    for is_morning in [true, false] {
+      for door in Door.all {
+        routine = if door.site == "A" { a } else { b }
+        is_used = if world.held[Int(door)] {
+          not is_morning and routine.load(day) is not :fill_and_keep
+        } else {
+          is_morning and routine.delivers(door, day)
+        }
+
+        if is_used { world.use(door, routine.load(day) is :fill_with_small) }
+      }
+
+      world.ticks.push(world.held)
+    }
+  }
+
+  world
+}
+
+fn date_of(day: Int) -> time.Date { time.date(Moment.from_seconds(1_772_409_600) + 24h * day) }
+
+test "a site is marked, bounded and first exactly when it filled on all its delivery days" (
+  a: Routine,
+  b: Routine,
+  ends: [DayNumber; 2],
+) with scenarios {
+  (first, last) = (min(ends[0], ends[1]), max(ends[0], ends[1]))
+  world = follow(a, b, last)
+  if world.rows.is_empty() { return }
+  with_tool(() => {
+    period = "--from {date_of(first)} --to {date_of(last)}"
+    _ = run_rows(world.rows, 0)
+    ranking = run_command("doors log {period}").stdout.lines()[4..6].map(line => copy line)
+    rows = csv.rows(run_command("doors log {period} --csv").stdout, ',')[1..]
+    var is_past_marked = false
+    for index, line in ranking {
+      sizes = rows.filter(row => row[0] == "{index + 1}")
+      site = sizes[0][1]
+      expect line.words().get(1) == site
+      filled = sizes.filter(row => {
+        world.always_filled(site, size_letters.find(row[2]) else panic("that's a size"), first)
+      })
+
+      if filled.size == sizes.size {
+        expect line.ends_with("  all (always filled)") and not is_past_marked
+        expect line.count(">=") == 2 and sizes.any(row => row[8] == "lower_bound")
+      } else {
+        is_past_marked = true
+        expect not line.contains("always filled")
+        if filled.first() is some(smallest) { expect line.ends_with("  {smallest[2]}") }
+      }
     }
   })
 }
