@@ -7,7 +7,8 @@ None.
 1. A log that puts two parcels in one compartment is rejected, and a consistent log never is.
 2. A size counts as unavailable only when it and every larger size are full.
 3. Estimated demand is never below the deposits actually seen.
-4. A site that always filled gets only a lower bound.
+4. A site that always filled, on every day of its delivery weekdays, gets only a lower bound, and
+   never ranks below a site that didn't.
 5. A size that was never unavailable has lost nothing.
 6. The ranking lists every site once, and a site that loses more never comes after one that loses
    less, apart from those that always filled.
@@ -34,10 +35,10 @@ None.
   for all of them. A site with no events by then has no days, and gets only a lower bound of 0.
 - Seven or more days with no event at any site get a warning, and still count.
 - A site has a row for each size that it has compartments of, or received parcels of.
-- A size also gets a lower bound if it always filled on some weekday, and no site with room links
+- A size gets a lower bound if it was full on every day of some weekday, and no site with room links
   that weekday to its others. The bound then includes the estimate for the other weekdays.
 - A weekday on which no site got a size, though one that gets it had room, loses nothing of that
   size. Nor does a site that never got the size, though it had room on a weekday when others did.
+  That row shows a plain 0 even if the site always filled, and the site's total is still a bound.
 - Among sites with the same weekly loss, those that had a full day come first, then those with more
   deposits a week, and then they go by name.
-- A site's worst size is the smallest that always filled, or else the one that lost the most.

@@ -55,6 +55,18 @@ meaning "at least this many". The loss is the expected demand beyond the deposit
 total was within 1% of the truth. With three sizes that overflowed, and pickups during deliveries,
 it was about 50% too high, though the sites came out in the right order.
 
+## How it ranks
+Sites that *always filled* come first, and the rest follow by their weekly loss.
+
+A site's *delivery weekdays* are those on which it took at least one deposit, of any size, in the
+period. If it took none, all seven count. A size always filled if the site has days, and each of
+them that falls on a delivery weekday was a full day. A site always filled if all its sizes did. Its
+worst size is the smallest that always filled, or else the one that lost the most.
+
+The log can't tell a weekday without deliveries from one that happened to be quiet. So a log of only
+a week or so can mark a quiet site, and one holiday with room on a delivery weekday takes the mark
+away.
+
 ## What's proved
 - A compartment's history is accepted exactly when its deposits and pickups can take turns, so no
   compartment ever holds two parcels.
@@ -71,5 +83,6 @@ it was about 50% too high, though the sites came out in the right order.
   whole command is compared with a simple model, on generated logs with shuffled rows.
 - The fit and the expected losses, against exact sums, the likelihood's definition and simulated
   lockers whose true losses are known.
-- Deciding which rates the data can't pin down, marking a site as always filled, its weekly
-  figures and its worst size.
+- Finding a site's delivery weekdays, marking it as always filled, and that its loss is then a lower
+  bound. These are compared with the model, on generated weekly routines.
+- Deciding which rates the data can't pin down, a site's weekly figures and its worst size.

@@ -6,7 +6,7 @@ import ./model
 import ./occupancy
 import ./records { Site }
 
-pub data SizeEstimate { size: Size, estimate: Estimate }
+pub data SizeEstimate { size: Size, estimate: Estimate, always_filled: Bool }
 
 pub data SiteEstimate {
   name: Text,
@@ -17,6 +17,9 @@ pub data SiteEstimate {
 pub fn SiteEstimate.total(self) -> Estimate { estimate.total(@sizes.map(size => size.estimate)) }
 
 pub fn analyze(sites: [Site], size_count: Size, calendar: [Day]) -> List<SiteEstimate> {
+  deliveries =
+    sites.map(site => days.delivery_weekdays(days_in_service(site, calendar), site.deposits))
+
   var by_site = List.filled(sites.size, List<SizeEstimate>())
   for size in 0..size_count {
     // A site's days are worked out again after the fit, so that only one site's are in memory.
@@ -25,8 +28,12 @@ pub fn analyze(sites: [Site], size_count: Size, calendar: [Day]) -> List<SiteEst
     )
     for index, rates in model.fit(weeks) {
       if not has_size(sites[index], size) { continue }
-      found = estimate.estimate(observe(sites[index], size, calendar), rates)
-      by_site[index].push(SizeEstimate { size, estimate: found })
+      observed = observe(sites[index], size, calendar)
+      by_site[index].push(SizeEstimate {
+        size,
+        estimate: estimate.estimate(observed, rates),
+        always_filled: days.always_filled(observed, deliveries[index]),
+      })
     }
   }
 

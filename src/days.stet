@@ -23,14 +23,31 @@ pub fn calendar(first: time.Date, last: time.Date, local: zone.Zone) -> List<Day
 
 // `deposits` has to be in time order.
 pub fn observe(days: [Day], deposits: [Moment], unavailable: [Span]) -> List<Observation> {
-  days.map(day => {
-    earlier = deposits.partition_point(moment => moment < day.span.from)
-    Observation {
-      weekday: day.weekday,
-      deposits: deposits[earlier..].partition_point(moment => moment < day.span.to),
-      is_full: overlaps(unavailable, day.span),
-    }
+  days.map(day => Observation {
+    weekday: day.weekday,
+    deposits: count_in(deposits, day.span),
+    is_full: overlaps(unavailable, day.span),
   })
+}
+
+// Returns the weekdays on which a site took a parcel of any size, or all seven if it took none.
+// `deposits` has a list for each size, in time order.
+pub fn delivery_weekdays(days: [Day], deposits: [List<Moment>]) -> List<Weekday> {
+  used = all_weekdays.filter(weekday => {
+    days.any(day => day.weekday == weekday and deposits.any(times => count_in(times, day.span) > 0))
+  })
+
+  if used.is_empty() { all_weekdays } else { used }
+}
+
+// Room on a weekday without deliveries is no use to anyone, so it doesn't count.
+pub fn always_filled(observed: [Observation], deliveries: [Weekday]) -> Bool {
+  observed.size > 0 and observed.all(day => day.is_full or not deliveries.has(day.weekday))
+}
+
+fn count_in(times: [Moment], day: Span) -> Size {
+  earlier = times.partition_point(moment => moment < day.from)
+  times[earlier..].partition_point(moment => moment < day.to)
 }
 
 fn overlaps(unavailable: [Span], day: Span) -> Bool {

@@ -26,6 +26,12 @@ test "a day is full if the size was unavailable for any part of it" {
   expect full_days("03T00:00", "04T00:00") == [false, true, false, false]
 }
 
+test "delivery weekdays are those with a deposit of any size in the period, or else all seven" {
+  deposits: List<List<Moment>> = [[at("01T23:59"), at("10T00:00")], [], [at("05T23:59")]]
+  expect delivery_weekdays(march(2, 15), deposits) == [1, 3]
+  expect delivery_weekdays(march(6, 9), deposits) == all_weekdays
+}
+
 test "days follow the local clock when it changes" {
   paris = tzdata.load("Europe/Paris") else panic("that's a zone")
   expect march(29, 29, paris)

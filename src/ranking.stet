@@ -15,7 +15,7 @@ pub fn Standing.of(take site: SiteEstimate) -> Standing {
 
   total = site.total()
   Standing {
-    always_filled: site.days > 0 and total.full_days == site.days,
+    always_filled: site.sizes.all(size => size.always_filled),
     lost_per_week: per_week(total.lost, site.days),
     seen_per_week: per_week(estimate.whole(total.seen), site.days),
     total,
@@ -27,11 +27,12 @@ fn per_week(parcels: Parcels, days: Size) -> Parcels {
   if days == 0 { 0 } else { (parcels * 7).div(days, :half_even) }
 }
 
-// Returns the size that lost the most, or the smaller of two that tie. A size that always filled
-// comes before any other, as a site does.
+// Returns the smallest size that always filled, or else the one that lost the most, or the smaller
+// of two that tie.
 pub fn Standing.worst_size(self) -> Size? {
+  if @site.sizes.first_where(size => size.always_filled) is some(worst) { return worst.size }
   filled = @site.sizes.filter(size => size.estimate.full_days > 0)
-  filled.min_by(size => (size.estimate.full_days < @site.days, -size.estimate.lost.units))?.size
+  filled.min_by(size => -size.estimate.lost.units)?.size
 }
 
 // Sites that tie keep their order.

@@ -5,7 +5,8 @@ fn site(name: Str, days: Size, seen: Size, sizes: [(Size, Parcels)]) -> Standing
   var estimates = List<SizeEstimate>()
   for size, (full_days, lost) in sizes {
     found = Estimate { full_days, seen, lost, is_lower_bound: full_days == days }
-    estimates.push(SizeEstimate { size, estimate: found })
+    always_filled = days > 0 and full_days == days
+    estimates.push(SizeEstimate { size, estimate: found, always_filled })
   }
 
   Standing.of(SiteEstimate { name, days, sizes: estimates })
