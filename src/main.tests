@@ -339,6 +339,42 @@ test "sites that always filled go by their deposits, whatever their weekdays" wi
   })
 }
 
+fn end_warning(last_event: Str) -> Text {
+  "locker-demand: warning: the log's last event is on {last_event}, "
+    + "and the period's days after it count (see --to)\n"
+}
+
+test "seven days after the log's last event get a warning, and six get none" with scenarios {
+  with_tool(() => {
+    write_columns([library])
+    expect run_command("doors log --to 2026-03-21") == CommandResult {
+      stdout: """
+        2026-03-02 to 2026-03-21 (UTC)
+
+        Sites ranked for extra columns of doors
+        Rank  Site     Days  Seen  Lost  Lost a week  Worst size
+           1  Library    20    18  0.93         0.33  M
+
+        Demand by size
+        Site     Size  Full days  Seen  Lost  Demand
+        Library  M          2/20    18  0.93   18.93
+
+        """,
+      stderr: end_warning("2026-03-14"),
+    }
+
+    expect run_command("doors log --to 2026-03-20").stderr == ""
+  })
+}
+
+test "the end of the log goes by the local date" with scenarios {
+  with_tool(() => {
+    command = "doors log --zone Pacific/Auckland"
+    expect run_command("{command} --to 2026-03-17").stderr == end_warning("2026-03-10")
+    expect run_command("{command} --to 2026-03-16").stderr == ""
+  })
+}
+
 // The rest compares the command with a model of two sites, written from the spec. Time moves in
 // ticks of 12 hours, so events often tie, or fall on midnight.
 table Door | site: Str | size: Int {
