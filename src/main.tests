@@ -565,6 +565,43 @@ test "a site is marked, bounded and first exactly when it filled on all its deli
   })
 }
 
+test "there's a warning exactly when a silent week counts" (
+  event_days: [DayNumber; 4],
+  first: DayNumber,
+  length: DayNumber,
+) with scenarios {
+  // Each event is at midnight, in a compartment of its own.
+  var doors = "site,compartment,size\n", log = "time,site,compartment,event\n"
+  for number, day in event_days {
+    doors.add("site{number % 2},{number},S\n")
+    log.add("{date_of(day)} 00:00,site{number % 2},{number},deposit\n")
+  }
+
+  var silent_days = 0, has_gap = false, last_event: Int? = none
+  for day in 0..=first + length {
+    if event_days.any(event_day => event_day == day) {
+      last_event = day
+      silent_days = 0
+    } else if last_event is not none and day >= first {
+      silent_days += 1
+    }
+
+    if silent_days >= 7 and event_days.any(later => later > day) { has_gap = true }
+  }
+
+  with_tool(() => {
+    write_file("doors", doors)
+    write_file("log", log)
+    outcome = run_command("doors log --from {date_of(first)} --to {date_of(first + length)}")
+    end = event_days.max() else panic("there's an event")
+    is_past_end = silent_days >= 7 and last_event == end
+    expect outcome.exit_code == 0
+    expect outcome.stderr.contains("warning: no site has an event between") == has_gap
+    expect outcome.stderr.ends_with(end_warning("{date_of(end)}")) == is_past_end
+    expect outcome.stderr.count("\n") == [has_gap, is_past_end].count(is_warned => is_warned)
+  })
+}
+
 test "a deposit into any full compartment is rejected" (steps: List<Step>, door: Door, seed: u8)
     with scenarios {
   var world = play(steps)

@@ -14,8 +14,20 @@ pub fn Period.choose(dates: [Date], from: Date?, to: Date?) -> Period? {
   if first <= last { Period { first, last } } else { none }
 }
 
+// Says whether the seven days from day number `start` on count, though they have no event. Days
+// before the log's first event count for no site.
+spec fn Period.counts_silent_week(self, dates: [Date], start: Int) -> Bool {
+  dates.size > 0 and dates[0].day_number() < start
+    and @first.day_number() <= start and start + 6 <= @last.day_number()
+    and every date in dates { not (start <= date.day_number() <= start + 6) }
+}
+
 // Returns the dates on either side of the period's longest silence, if it's suspect.
 pub fn Period.suspect_gap(self, dates: [Date]) -> Period? {
+  claim every start: Int {
+    if @counts_silent_week(dates, start) { result is not none }
+  }
+
   var longest: Period? = none, longest_days = suspect_gap_days - 1
   for index in 1..dates.size {
     (before, after) = (dates[index - 1], dates[index])
