@@ -13,6 +13,7 @@ None.
 6. The ranking lists every site once, and a site that loses more never comes after one that loses
    less, apart from those that always filled.
 7. The order of the rows in the files doesn't change the answer.
+8. A week or more that's counted with no event at any site never passes without a warning.
 
 ## Other rules
 - Any full day means "at least this many", however long it was full.
@@ -33,7 +34,8 @@ None.
   hour needs offsets. One that they skip is moved forward.
 - A site's days run from its first event to the end of the period, and all its compartments count
   for all of them. A site with no events by then has no days, and gets only a lower bound of 0.
-- Seven or more days with no event at any site get a warning, and still count.
+- Of several silences between events, the warning names only the longest. The silence after the
+  log's last event gets a warning of its own.
 - A site has a row for each size that it has compartments of, or received parcels of.
 - A size gets a lower bound if it was full on every day of some weekday, and no site with room links
   that weekday to its others. The bound then includes the estimate for the other weekdays.

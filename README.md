@@ -42,6 +42,10 @@ Both files are CSV with a header. Rows may be in any order, and other columns ar
 | `--from 2026-03-09`, `--to 2026-03-15` | The days to analyze. The default is the whole log. Use them to leave out a partial first or last day. |
 | `--csv` | Print CSV, with a row for each site and size. |
 
+Days with no event at any site still count, so seven or more in a row get a warning on standard
+error, whether they're inside the log or after its last event. Days before the log's first event
+count for no site, and get none.
+
 It exits with 1 if a file is rejected, 2 for a bad option or an unreadable file, and 3 if the
 output couldn't be written. A year at 1,000 sites (13 million events) takes about 5 seconds.
 
@@ -77,6 +81,8 @@ away.
   site's total a lower bound too. A size with no full days has lost nothing.
 - The ranking keeps each site once. Those marked as always filled come first, and the rest follow
   in order of weekly loss.
+- Given the dates that have events, if seven days in a row count and have none, then a silence is
+  found to warn of. Collecting the dates, and which warnings are printed, are only tested.
 
 ## What's only tested
 - Reading the files, cutting time into days, counting deposits and full days, and printing. The

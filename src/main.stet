@@ -9,7 +9,7 @@ import time
 import tzdata
 import ./analysis
 import ./days
-import ./period { Period }
+import ./period { Period, Silence }
 import ./ranking { Standing }
 import ./records { CompartmentRow, EventRow, Records, Rejection }
 import ./report
@@ -90,12 +90,20 @@ fn choose_period(options: Options, dates: [time.Date]) -> Period {
 
   chosen = Period.choose(dates, options.from, options.to)
     else fail Failure.cannot_start("--from and --to leave no days to analyze")
-  if chosen.suspect_gap(dates) is some(gap) {
-    silence = "no site has an event between {gap.first} and {gap.last}"
-    io.print_error("locker-demand: warning: {silence}, and those days count (see --from and --to)")
+  for silence in chosen.suspect_silences(dates) {
+    io.print_error("locker-demand: warning: {describe(silence)}")
   }
 
   chosen
+}
+
+fn describe(silence: Silence) -> Text {
+  match silence {
+    :between(gap) => "no site has an event between {gap.first} and {gap.last}, "
+      + "and those days count (see --from and --to)"
+    :after_log(end) =>
+      "the log's last event is on {end}, and the period's days after it count (see --to)"
+  }
 }
 
 fn run(options: Options) {

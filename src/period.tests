@@ -17,3 +17,10 @@ test "a silent week inside the period is suspect" {
   expect between(1, 31).suspect_gap(dates) == between(16, 31)
   expect between(25, 31).suspect_gap(dates) is none
 }
+
+test "only the period's own days after the log's end make a silence" {
+  dates = [march(1), march(10)]
+  expect between(20, 25).suspect_silences(dates) == []
+  expect between(20, 26).suspect_silences(dates) == [:after_log(march(10))]
+  expect between(1, 17).suspect_silences(dates) == [:between(between(1, 10)), :after_log(march(10))]
+}
