@@ -32,6 +32,8 @@ None.
 - Sizes and event names ignore case. The names of sites and compartments don't.
 - A local time that the clocks show twice is read as the first, so a log that has events in that
   hour needs offsets. One that they skip is moved forward.
+- A day begins when the clocks first show its date. If they then go back across midnight, the
+  repeated time belongs to the new day.
 - A site's days run from its first event to the end of the period, and all its compartments count
   for all of them. A site with no events by then has no days, and gets only a lower bound of 0.
 - Of several silences between events, the warning names only the longest. The silence after the

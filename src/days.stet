@@ -14,11 +14,23 @@ pub data Observation { weekday: Weekday, deposits: Size, is_full: Bool }
 
 // Lists the days from `first` through `last`.
 pub fn calendar(first: time.Date, last: time.Date, local: zone.Zone) -> List<Day> {
-  first.through(last).map(date => {
-    from = local.start_of_day(date)
-    to = if date.plus_days(1) is some(next) { local.start_of_day(next) } else { spans.far_ahead }
-    Day { weekday: date.weekday() - 1, span: Span { from, to } }
+  first.through(last).map(date => Day {
+    weekday: date.weekday() - 1,
+    span: Span { from: local.start_of_day(date), to: end_of_day(date, local) },
   })
+}
+
+// Returns the date of the day that `moment` falls in. An offset can put a time before the first day
+// that there is, and then it has none.
+pub fn date_at(moment: Moment, local: zone.Zone) -> time.Date? {
+  // Clocks that go back across midnight show the old date again, after the new day has begun.
+  var date = local.to_local(moment).date
+  while moment >= end_of_day(date, local) { date = try date.plus_days(1) }
+  if moment < local.start_of_day(date) { none } else { date }
+}
+
+fn end_of_day(date: time.Date, local: zone.Zone) -> Moment {
+  if date.plus_days(1) is some(next) { local.start_of_day(next) } else { spans.far_ahead }
 }
 
 // `deposits` has to be in time order.

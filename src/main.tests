@@ -119,6 +119,22 @@ test "the zone decides where days end" with scenarios {
   })
 }
 
+// At one minute past midnight on 7 November, these clocks went back to 23:01 on the 6th.
+test "a last deposit is counted though the clocks went back to the day before" with scenarios {
+  with_tool(() => {
+    write_file(
+      "log",
+      """
+        time,site,compartment,event
+        2010-11-06T10:00-02:30,Library,1,deposit
+        2010-11-06T23:30-03:30,Library,2,deposit
+        """,
+    )
+    expect run_command("doors log --zone America/St_Johns --csv").stdout
+      .contains("1,Library,S,2,1,2,0.00,2.00,lower_bound\n")
+  })
+}
+
 test "events before --from still fill compartments, but aren't counted" with scenarios {
   with_tool(() => {
     expect run_command("doors log --from 2026-03-03 --to 2026-03-05 --csv").stdout

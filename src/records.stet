@@ -2,6 +2,7 @@
 import csv
 import time
 import zone
+import ./days
 import ./occupancy { Compartment }
 import ./stays { Event }
 
@@ -57,7 +58,7 @@ pub fn Records.add_compartment(edit self, row: CompartmentRow, line: Int) {
 }
 
 pub fn Records.add_event(edit self, row: EventRow, line: Int) {
-  moment = @moment_of(row.time) else fail Rejection {
+  (moment, date) = @time_of(row.time) else fail Rejection {
     line,
     message: "\"{row.time}\" isn't a date and time, such as 2026-03-02T14:05:00Z",
   }
@@ -83,7 +84,7 @@ pub fn Records.add_event(edit self, row: EventRow, line: Int) {
   }
 
   site.first_event = min(site.first_event else moment, moment)
-  @dates.add(@local.to_local(moment).date)
+  @dates.add(date)
 }
 
 pub fn Records.event_dates(self) -> List<time.Date> { @dates.keys().sorted() }
@@ -134,7 +135,7 @@ fn Records.size_named(self, name: Str, line: Int) -> Size {
   }
 }
 
-fn Records.moment_of(self, text: Str) -> Moment? {
+fn Records.time_of(self, text: Str) -> (Moment, time.Date)? {
   // A bare date would parse as midnight, which says nothing of the order within a day.
   if not text.has(':') and not text.has('T') { return none }
   moment = match (try zone.parse_iso8601(text)).moment_in(@local) {
@@ -143,8 +144,7 @@ fn Records.moment_of(self, text: Str) -> Moment? {
     :skipped(_, later) => later
   }
 
-  // An offset can put a time before the first day that the calendar has.
-  if moment < @local.start_of_day(@local.to_local(moment).date) { none } else { moment }
+  (moment, try days.date_at(moment, @local))
 }
 
 fn unlisted(row: EventRow, line: Int) -> Rejection {
