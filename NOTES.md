@@ -33,7 +33,7 @@ None.
 - A local time that the clocks show twice is read as the first, so a log that has events in that
   hour needs offsets. One that they skip is moved forward.
 - A day begins when the clocks first show its date. If they then go back across midnight, the
-  repeated time belongs to the new day.
+  repeated time belongs to the new day. A date that they skip isn't one of a site's days.
 - A site's days run from its first event to the end of the period, and all its compartments count
   for all of them. A site with no events by then has no days, and gets only a lower bound of 0.
 - Of several silences between events, the warning names only the longest. The silence after the

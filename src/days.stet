@@ -12,12 +12,18 @@ pub data Day { weekday: Weekday, span: Span }
 // at least `deposits`. Otherwise it was exactly that.
 pub data Observation { weekday: Weekday, deposits: Size, is_full: Bool }
 
-// Lists the days from `first` through `last`.
+// Lists the days from `first` through `last`. A date that the zone skipped has no time in it, and
+// is left out.
 pub fn calendar(first: time.Date, last: time.Date, local: zone.Zone) -> List<Day> {
-  first.through(last).map(date => Day {
-    weekday: date.weekday() - 1,
-    span: Span { from: local.start_of_day(date), to: end_of_day(date, local) },
-  })
+  var found = List<Day>(), from = local.start_of_day(first)
+  for date in first.through(last) {
+    to = end_of_day(date, local)
+    if to <= from { continue }
+    found.push(Day { weekday: date.weekday() - 1, span: Span { from, to } })
+    from = to
+  }
+
+  found
 }
 
 // Returns the date of the day that `moment` falls in. An offset can put a time before the first day

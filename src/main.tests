@@ -135,6 +135,20 @@ test "a last deposit is counted though the clocks went back to the day before" w
   })
 }
 
+// Samoa went from Thursday 29 December to Saturday the 31st.
+test "a date that the zone skipped isn't a day with room" with scenarios {
+  with_tool(() => {
+    var log = "time,site,compartment,event\n"
+    for day in [23, 24, 25, 26, 27, 28, 29, 31] {
+      log.add("2011-12-{day} 10:00,Market,1,deposit\n2011-12-{day} 18:00,Market,1,pickup\n")
+    }
+
+    write_file("log", log)
+    expect run_command("doors log --zone Pacific/Apia").stdout
+      .contains("1  Market      8     8  >= 0.00      >= 0.00  all (always filled)\n")
+  })
+}
+
 test "events before --from still fill compartments, but aren't counted" with scenarios {
   with_tool(() => {
     expect run_command("doors log --from 2026-03-03 --to 2026-03-05 --csv").stdout
