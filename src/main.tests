@@ -1,6 +1,7 @@
 // These tests run the real main on a simulated machine.
 import random
 import server/scenarios { CommandResult, run_command, start_command, write_file }
+import ./network { Clocks, Network, date_text }
 
 const compartments = """
   site,compartment,size
@@ -652,5 +653,45 @@ test "a damaged log is read or rejected" (position: u16, new_byte: u8?) with sce
     write_file("log", log)
     outcome = run_command("doors log --from 2026-03-01 --to 2026-03-31")
     expect outcome.exit_code == if outcome.stdout.is_empty() { 1 } else { 0 }
+  })
+}
+
+// Runs the command on a drawn network. If that has days to analyze, it passes on the lines of the
+// report and the rows of the CSV.
+fn with_report(drawn: Network, seed: Int, check: fn([Str], [List<Text>])) {
+  with_tool(() => {
+    (doors, log) = drawn.files(seed)
+    write_file("doors", doors)
+    write_file("log", log)
+    outcome = run_command("doors log {drawn.options()}")
+    expect outcome.exit_code == match drawn.period() {
+      none => 1
+      some((first, last)) => if first > last { 2 } else { 0 }
+    }
+
+    if outcome.exit_code != 0 { return }
+    rows = csv.rows(run_command("doors log {drawn.options()} --csv").stdout, ',')
+    check(outcome.stdout.lines(), rows[1..])
+  })
+}
+
+test "days, full days and deposits match the model, in any zone and period" (seed: u16)
+    with scenarios {
+  drawn = Network.draw(each(Clocks.all), seed)
+  var expected = List<Text>()
+  for locker in drawn.lockers {
+    for size, name in network.size_names {
+      if not locker.has_size(size) { continue }
+      records = drawn.records(locker, size)
+      full_days = records.count(day => day.is_full)
+      seen = records.sum(day => day.deposits)
+      expected.push("{locker.name},{name},{records.size},{full_days},{seen}")
+    }
+  }
+
+  with_report(drawn, seed, (lines, rows) => {
+    (first, last) = drawn.period() else panic("there's a report")
+    expect lines[0] == "{date_text(first)} to {date_text(last)} ({drawn.clocks.zone})"
+    expect rows.map(row => row[1..6].join(",")).sorted() == expected.sorted()
   })
 }
