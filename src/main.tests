@@ -2,6 +2,7 @@
 import random
 import server/scenarios { CommandResult, run_command, start_command, write_file }
 import ./network { Clocks, Network, date_text }
+import ./plain_fit
 
 const compartments = """
   site,compartment,size
@@ -693,5 +694,76 @@ test "days, full days and deposits match the model, in any zone and period" (see
     (first, last) = drawn.period() else panic("there's a report")
     expect lines[0] == "{date_text(first)} to {date_text(last)} ({drawn.clocks.zone})"
     expect rows.map(row => row[1..6].join(",")).sorted() == expected.sorted()
+  })
+}
+
+fn hundredths(figure: Str) -> Int {
+  figure.replace(".", "").to_int() else panic("that's a figure")
+}
+
+fn figure(amount: Int) -> Text { "{amount / 100}.{(amount % 100).zero_pad(2)}" }
+
+test "each loss matches a plain fit, to the last digit" (seed: u16) with scenarios {
+  drawn = Network.draw(each(Clocks.all), seed)
+  with_report(drawn, seed, (_, rows) => {
+    for size, name in network.size_names {
+      lockers = drawn.lockers.filter(locker => locker.has_size(size))
+      for at, loss in plain_fit.losses(lockers.map(locker => drawn.records(locker, size))) {
+        row = rows.first_where(row => row[1] == lockers[at].name and row[2] == name)
+        some([_, _, _, _, _, seen, lost, demand, kind]) = row else panic("it has a row")
+        expect (F64(hundredths(lost)) - 100.0 * loss.parcels).abs() <= 0.501
+        expect hundredths(demand) == hundredths("{seen}.00") + hundredths(lost)
+        expect kind == if loss.is_lower_bound { "lower_bound" } else { "estimate" }
+      }
+    }
+  })
+}
+
+// A site's line in the ranking, without its rank, and what decides its place.
+data Entry { site: Text, line: Text, order: (Bool, Int, Bool, Int) }
+
+// `sizes` is the site's rows of the CSV, which the last two tests check.
+fn expected_entry(drawn: Network, locker: network.Locker, sizes: [List<Text>]) -> Entry {
+  days = drawn.records(locker, 0).size
+  seen = sizes.sum(row => hundredths(row[5]))
+  lost = sizes.sum(row => hundredths(row[6]))
+  weekly = [lost, 100 * seen].map(
+    amount => amount.mul_div(7, max(days, 1), :half_even) else panic("that fits")
+  )
+  had_full_day = sizes.filter(row => row[4] != "0")
+  always = sizes.filter(row => {
+    drawn.always_filled(locker, network.size_names.find(row[2]) else panic("that's a size"))
+  })
+
+  worst: Text = if days == 0 {
+    "no events"
+  } else if always.size == sizes.size {
+    "all (always filled)"
+  } else if (always.first() else had_full_day.min_by(row => -hundredths(row[6]))) is some(row) {
+    row[2]
+  } else {
+    "none"
+  }
+
+  mark = if sizes.any(row => row[8] == "lower_bound") { ">= " } else { "" }
+  Entry {
+    site: locker.name,
+    line: "{locker.name} {days} {seen} {mark}{figure(lost)} {mark}{figure(weekly[0])} {worst}",
+    order: (always.size < sizes.size, -weekly[0], had_full_day.is_empty(), -weekly[1]),
+  }
+}
+
+test "every site has the rank and the line that its sizes add up to" (seed: u16) with scenarios {
+  drawn = Network.draw(each(Clocks.all), seed)
+  with_report(drawn, seed, (lines, rows) => {
+    entries = drawn.lockers.map(locker => {
+      expected_entry(drawn, locker, rows.filter(row => row[1] == locker.name))
+    })
+
+    for at, entry in entries.sorted_by(entry => (entry.order, entry.site[..])) {
+      expect lines[4 + at].words().list().join(" ") == "{at + 1} {entry.line}"
+      expect rows.all(row => (row[0] == "{at + 1}") == (row[1] == entry.site))
+      if entry.line.ends_with("(always filled)") { expect entry.line.contains(">= 0.00 >= 0.00") }
+    }
   })
 }

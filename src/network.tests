@@ -183,3 +183,11 @@ pub fn Locker.has_size(self, size: Int) -> Bool {
     door.size == size or door.uses.any(use => use.is_deposit and use.parcel_size == size)
   })
 }
+
+pub fn Network.always_filled(self, locker: Locker, size: Int) -> Bool {
+  taken = [0, 1, 2].flat_map(other => @records(locker, other)).filter(day => day.deposits > 0)
+  days = @records(locker, size)
+  not days.is_empty() and days.all(day => {
+    day.is_full or (not taken.is_empty() and taken.all(other => other.weekday != day.weekday))
+  })
+}
