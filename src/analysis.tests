@@ -13,14 +13,9 @@ fn analyze_fortnight(sites: [Site]) -> List<SiteEstimate> {
 
 // Its one medium compartment holds a small parcel from 9 to 17 on each of these days.
 fn site_with(busy_days: [Int]) -> Site {
-  Site {
-    name: "A",
-    compartments: [
-      Compartment(1, busy_days.map(day => Span { from: at(day, 9), to: at(day, 17) })),
-    ],
-    deposits: [busy_days.map(day => at(day, 9)), [], []],
-    first_event: busy_days.first().map(day => at(day, 9)),
-  }
+  stays = busy_days.map(day => Span { from: at(day, 9), to: at(day, 17) })
+  deposits = busy_days.map(day => at(day, 9))
+  Site("A", [Compartment(1, stays)], [deposits, [], []], deposits.first())
 }
 
 // One Monday had at least 1 and the other had 0, so the rate is ln 2, and the excess 2 ln 2 - 1.

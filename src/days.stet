@@ -1,12 +1,30 @@
 // Cuts time into local days, and says what each day's record is worth as evidence of demand.
 import time
 import zone
-import ./spans { Span }
+import ./spans { Span, are_in_turn, covers }
 
 pub type Weekday = Int where 0 <= it < 7  // Monday is 0.
 pub const all_weekdays: List<Weekday> = [0, 1, 2, 3, 4, 5, 6]
 
-pub data Day { weekday: Weekday, span: Span }
+pub data Day { weekday: Weekday, span: Span } where span.from < span.to
+
+// Each day begins just as the one before it ends.
+pub spec fn are_consecutive(days: [Day]) -> Bool {
+  (every i in 1..days.size { days[i - 1].span.to == days[i].span.from })
+    and every later in 0..days.size {
+      every earlier in 0..later { days[earlier].span.to <= days[later].span.from }
+    }
+}
+
+pub spec fn is_during(days: [Day], moment: Moment) -> Bool {
+  days.size > 0 and days[0].span.from <= moment < days[days.size - 1].span.to
+}
+
+pub spec fn are_in_order(times: [Moment]) -> Bool {
+  every later in 0..times.size {
+    every earlier in 0..later { times[earlier] <= times[later] }
+  }
+}
 
 // One day of one size at one site. If the size was unavailable at any time in the day, demand was
 // at least `deposits`. Otherwise it was exactly that.
@@ -15,8 +33,24 @@ pub data Observation { weekday: Weekday, deposits: Size, is_full: Bool }
 // Lists the days from `first` through `last`. A date that the zone skipped has no time in it, and
 // is left out.
 pub fn calendar(first: time.Date, last: time.Date, local: zone.Zone) -> List<Day> {
+  claim are_consecutive(result)
+
+  // The days run from the start of `first`, and none of the dates is cut short.
+  claim if result.size > 0 { result[0].span.from == local.start_of_day(first) }
+  claim every date in first.through(last) {
+    every moment: Moment {
+      if local.start_of_day(first) <= moment < end_of_day(date, local) { is_during(result, moment) }
+    }
+  }
+
   var found = List<Day>(), from = local.start_of_day(first)
-  for date in first.through(last) {
+  dates = first.through(last)
+  for at, date in dates {
+    invariant are_consecutive(found)
+    invariant from == (found.last()?.span.to else local.start_of_day(first))
+    invariant if found.size > 0 { found[0].span.from == local.start_of_day(first) }
+    invariant every done in 0..at { end_of_day(dates[done], local) <= from }
+
     to = end_of_day(date, local)
     if to <= from { continue }
     found.push(Day { weekday: date.weekday() - 1, span: Span { from, to } })
@@ -29,6 +63,8 @@ pub fn calendar(first: time.Date, last: time.Date, local: zone.Zone) -> List<Day
 // Returns the date of the day that `moment` falls in. An offset can put a time before the first day
 // that there is, and then it has none.
 pub fn date_at(moment: Moment, local: zone.Zone) -> time.Date? {
+  claim if result is some(date) { local.start_of_day(date) <= moment < end_of_day(date, local) }
+
   // Clocks that go back across midnight show the old date again, after the new day has begun.
   var date = local.to_local(moment).date
   while moment >= end_of_day(date, local) { date = try date.plus_days(1) }
@@ -39,23 +75,89 @@ fn end_of_day(date: time.Date, local: zone.Zone) -> Moment {
   if date.plus_days(1) is some(next) { local.start_of_day(next) } else { spans.far_ahead }
 }
 
-// `deposits` has to be in time order.
 pub fn observe(days: [Day], deposits: [Moment], unavailable: [Span]) -> List<Observation> {
-  days.map(day => Observation {
+  proved require are_in_order(deposits)
+  proved require are_in_turn(unavailable), every span in unavailable { span.from < span.to }
+
+  claim result.size == days.size and every i, day in days {
+    result[i].weekday == day.weekday
+      and result[i].deposits == deposits.count(moment => day.span.has(moment))
+      and result[i].is_full == any time: Moment { day.span.has(time) and covers(unavailable, time) }
+  }
+
+  // No deposit is dropped, and none is counted twice.
+  claim if are_consecutive(days) {
+    result.sum(day => day.deposits) == deposits.count(moment => is_during(days, moment))
+  }
+
+  observed = days.map(day => Observation {
     weekday: day.weekday,
     deposits: count_in(deposits, day.span),
     is_full: overlaps(unavailable, day.span),
   })
+
+  proof if are_consecutive(days) { counts_add_up(days, deposits, observed) }
+  observed
+}
+
+proof fn counts_add_up(days: [Day], deposits: [Moment], observed: [Observation]) {
+  require are_consecutive(days), observed.size == days.size
+  require every i, day in days {
+    observed[i].deposits == deposits.count(moment => day.span.has(moment))
+  }
+
+  claim observed.sum(day => day.deposits) == deposits.count(moment => is_during(days, moment))
+
+  if days.size > 0 {
+    last = days.size - 1
+    counts_add_up(days[..last], deposits, observed[..last])
+    prove deposits.count(moment => is_during(days, moment))
+      == deposits.count(moment => is_during(days[..last], moment))
+        + deposits.count(moment => days[last].span.has(moment))
+  }
+}
+
+pub spec fn has_deposit(day: Day, deposits: [List<Moment>]) -> Bool {
+  any times in deposits {
+    any moment in times { day.span.has(moment) }
+  }
+}
+
+pub spec fn is_delivery_weekday(days: [Day], deposits: [List<Moment>], weekday: Weekday) -> Bool {
+  (any day in days { day.weekday == weekday and has_deposit(day, deposits) })
+    or every day in days { not has_deposit(day, deposits) }
 }
 
 // Returns the weekdays on which a site took a parcel of any size, or all seven if it took none.
-// `deposits` has a list for each size, in time order.
+// `deposits` has a list for each size.
 pub fn delivery_weekdays(days: [Day], deposits: [List<Moment>]) -> List<Weekday> {
+  proved require every times in deposits { are_in_order(times) }
+
+  claim every weekday: Weekday {
+    result.has(weekday) == is_delivery_weekday(days, deposits, weekday)
+  }
+
   used = all_weekdays.filter(weekday => {
-    days.any(day => day.weekday == weekday and deposits.any(times => count_in(times, day.span) > 0))
+    days.any(day => day.weekday == weekday and took_parcel(day, deposits))
   })
 
+  prove every weekday: Weekday { all_weekdays[weekday] == weekday }
+  prove every day in days {
+    if has_deposit(day, deposits) { used.has(day.weekday) }
+  }
+
+  prove if used.size > 0 {
+    any day in days { day.weekday == used[0] and has_deposit(day, deposits) }
+  }
+
   if used.is_empty() { all_weekdays } else { used }
+}
+
+fn took_parcel(day: Day, deposits: [List<Moment>]) -> Bool {
+  proved require every times in deposits { are_in_order(times) }
+  claim result == has_deposit(day, deposits)
+
+  deposits.any(times => count_in(times, day.span) > 0)
 }
 
 // Room on a weekday without deliveries is no use to anyone, so it doesn't count.
@@ -64,11 +166,18 @@ pub fn always_filled(observed: [Observation], deliveries: [Weekday]) -> Bool {
 }
 
 fn count_in(times: [Moment], day: Span) -> Size {
+  proved require are_in_order(times)
+  claim result == times.count(moment => day.has(moment))
+
   earlier = times.partition_point(moment => moment < day.from)
   times[earlier..].partition_point(moment => moment < day.to)
 }
 
 fn overlaps(unavailable: [Span], day: Span) -> Bool {
+  proved require are_in_turn(unavailable), every span in unavailable { span.from < span.to }
+  proved require day.from < day.to
+  claim result == any time: Moment { day.has(time) and covers(unavailable, time) }
+
   next = unavailable.partition_point(span => span.to <= day.from)
   unavailable.get(next) is some(span) and span.from < day.to
 }

@@ -14,6 +14,8 @@ pub fn Compartment.new(size: Size, take stays: List<Span>) -> Compartment {
 
 // A parcel fits any compartment of its own size or larger, so all of those have to be full.
 pub fn unavailable_spans(compartments: [Compartment], size: Size) -> List<Span> {
+  claim are_in_turn(result)
+  claim every span in result { span.from < span.to }
   claim every time: Moment {
     if long_ago <= time < far_ahead {
       covers(result, time) == every compartment in compartments {

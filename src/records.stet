@@ -16,11 +16,22 @@ pub EventRow is csv.Csv
 pub data Rejection { line: Int, message: Text }
 
 // A site whose history has been checked.
-pub data Site {
-  name: Text,
-  compartments: List<Compartment>,
-  deposits: List<List<Moment>>,  // for each parcel size, in time order
+pub type Site {
+  pub readonly name: Text,
+  pub readonly compartments: List<Compartment>,
+  pub readonly deposits: List<List<Moment>>,  // for each parcel size
+  pub readonly first_event: Moment?,
+}
+  claim every times in @deposits { days.are_in_order(times) }
+
+pub fn Site.new(
+  take name: Text,
+  take compartments: List<Compartment>,
+  take deposits: List<List<Moment>>,
   first_event: Moment?,
+) -> Site {
+  for edit times in deposits { times.sort() }
+  Site { name, compartments, deposits, first_event }
 }
 
 type CompartmentLog { size: Size, deposits: List<Event> = [], pickups: List<Event> = [] }
@@ -98,9 +109,7 @@ pub fn Records.into_sites(take self) -> List<Site> {
       compartments.push(compartment.rebuild(name, label))
     }
 
-    for edit times in log.deposits { times.sort() }
-    deposits = replace(edit log.deposits, [])
-    sites.push(Site { name, compartments, deposits, first_event: log.first_event })
+    sites.push(Site(name, compartments, replace(edit log.deposits, []), log.first_event))
   }
 
   sites.sort_by(site => site.name[..])

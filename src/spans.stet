@@ -3,6 +3,8 @@
 // The time from `from` up to `to`, without `to` itself.
 pub data Span { from: Moment, to: Moment }
 
+pub spec fn Span.has(self, time: Moment) -> Bool { @from <= time < @to }
+
 // These stand for "before the log began" and "after it ended". No timestamp reaches either.
 pub const long_ago = Moment.from_seconds(-500_000_000_000)
 pub const far_ahead = Moment.from_seconds(500_000_000_000)
@@ -21,7 +23,7 @@ pub spec fn are_in_turn(spans: [Span]) -> Bool {
 // Returns the times that are in both lists.
 pub fn intersect(a: [Span], b: [Span]) -> List<Span> {
   proved require are_in_turn(a), are_in_turn(b)
-  claim are_in_turn(result)
+  claim are_in_turn(result), every span in result { span.from < span.to }
   claim every time: Moment {
     covers(result, time) == (covers(a, time) and covers(b, time))
   }
