@@ -1,5 +1,5 @@
 // Takes each size in turn from occupancy, through the fit, to an estimate for every site.
-import ./days { Day, Observation }
+import ./days { Day, Observation, are_consecutive, is_during }
 import ./estimate { Estimate }
 import ./evidence { Week }
 import ./model
@@ -17,6 +17,8 @@ pub data SiteEstimate {
 pub fn SiteEstimate.total(self) -> Estimate { estimate.total(@sizes.map(size => size.estimate)) }
 
 pub fn analyze(sites: [Site], size_count: Size, calendar: [Day]) -> List<SiteEstimate> {
+  proved require are_consecutive(calendar)
+
   deliveries =
     sites.map(site => days.delivery_weekdays(days_in_service(site, calendar), site.deposits))
 
@@ -50,11 +52,22 @@ fn has_size(site: Site, size: Size) -> Bool {
 
 // Counting the days before a new site opened would make its demand look low.
 fn days_in_service(site: Site, calendar: [Day]) -> [Day] {
+  proved require are_consecutive(calendar)
+  claim result == calendar.filter(day => site.first_event is some(first) and first < day.span.to)
+  claim are_consecutive(result)
+
+  // Leaving those days out loses no deposit.
+  claim every times in site.deposits {
+    every moment in times { is_during(result, moment) == is_during(calendar, moment) }
+  }
+
   opened = site.first_event else return calendar[..0]
   calendar[calendar.partition_point(day => day.span.to <= opened)..]
 }
 
 fn observe(site: Site, size: Size, calendar: [Day]) -> List<Observation> {
+  proved require are_consecutive(calendar)
+
   unavailable = occupancy.unavailable_spans(site.compartments, size)
   days.observe(days_in_service(site, calendar), site.deposits[size], unavailable)
 }

@@ -71,6 +71,23 @@ pub fn date_at(moment: Moment, local: zone.Zone) -> time.Date? {
   if moment < local.start_of_day(date) { none } else { date }
 }
 
+// A moment whose date is in the period falls on one of its days. The library's zones promise
+// nothing about the years 0 and 9999.
+pub proof fn no_moment_is_missed(first: time.Date, last: time.Date, local: zone.Zone, at: Moment) {
+  require 0 < first.year, last.year < 9999
+
+  claim if date_at(at, local) is some(date) and first <= date <= last {
+    is_during(calendar(first, last, local), at)
+  }
+
+  if date_at(at, local) is some(date) and first <= date <= last {
+    time.epoch_day_is_monotonic(date, first)
+    time.epoch_day_is_monotonic(last, date)
+    prove first.through(last).has(date)
+    prove local.start_of_day(first) <= local.start_of_day(date)
+  }
+}
+
 fn end_of_day(date: time.Date, local: zone.Zone) -> Moment {
   if date.plus_days(1) is some(next) { local.start_of_day(next) } else { spans.far_ahead }
 }

@@ -23,6 +23,14 @@ pub type Site {
   pub readonly first_event: Moment?,
 }
   claim every times in @deposits { days.are_in_order(times) }
+  claim none_is_before(@deposits, @first_event)
+
+// The days before a site's first event are left out, so no deposit may be on one.
+spec fn none_is_before(deposits: [List<Moment>], first_event: Moment?) -> Bool {
+  every times in deposits {
+    every moment in times { first_event is some(first) and first <= moment }
+  }
+}
 
 pub fn Site.new(
   take name: Text,
@@ -30,6 +38,10 @@ pub fn Site.new(
   take deposits: List<List<Moment>>,
   first_event: Moment?,
 ) -> Site {
+  proved require none_is_before(deposits, first_event)
+  claim result.deposits.size == (old deposits).size
+    and every size, times in old deposits { is_permutation(result.deposits[size], times) }
+
   for edit times in deposits { times.sort() }
   Site { name, compartments, deposits, first_event }
 }
@@ -40,6 +52,16 @@ type SiteLog {
   compartments: Map<Text, CompartmentLog> = Map(),
   deposits: List<List<Moment>>,
   first_event: Moment? = none,
+}
+  claim none_is_before(@deposits, @first_event)
+
+fn SiteLog.note_event(edit self, moment: Moment) {
+  @first_event = min(@first_event else moment, moment)
+}
+
+fn SiteLog.note_deposit(edit self, size: Size, moment: Moment) {
+  @note_event(moment)
+  @deposits[size].push(moment)
 }
 
 pub type Records {
@@ -87,14 +109,14 @@ pub fn Records.add_event(edit self, row: EventRow, line: Int) {
 
   if row.event.equals_no_case_ascii("deposit") {
     compartment.deposits.push(Event { time: moment, line })
-    site.deposits[parcel_size].push(moment)
+    site.note_deposit(parcel_size, moment)
   } else if row.event.equals_no_case_ascii("pickup") {
     compartment.pickups.push(Event { time: moment, line })
+    site.note_event(moment)
   } else {
     fail Rejection { line, message: "the event is \"{row.event}\", and not deposit or pickup" }
   }
 
-  site.first_event = min(site.first_event else moment, moment)
   @dates.add(date)
 }
 
