@@ -1,8 +1,9 @@
 // Takes each size in turn from occupancy, through the fit, to an estimate for every site.
-import ./days { Day, Observation, are_consecutive, is_during }
+import ./days { Day, Observation, Weekday, are_consecutive, is_during }
 import ./estimate { Estimate }
 import ./evidence { Week }
-import ./model
+import ./facts
+import ./model { Rates }
 import ./occupancy
 import ./records { Site }
 
@@ -16,34 +17,92 @@ pub data SiteEstimate {
 
 pub fn SiteEstimate.total(self) -> Estimate { estimate.total(@sizes.map(size => size.estimate)) }
 
+// Says that the counts and the marks are those of the site's own history.
+pub spec fn SiteEstimate.is_true_of(self, site: Site, calendar: [Day]) -> Bool {
+  @name == site.name
+    and @days == facts.days_of(site, calendar).size
+    and (every part in @sizes { part.is_true_of(site, calendar) })
+    and (every i in 1..@sizes.size { @sizes[i - 1].size < @sizes[i].size })
+    and every size in 0..site.deposits.size {
+      facts.has_size(site, size) == any part in @sizes { part.size == size }
+    }
+}
+
+pub spec fn SizeEstimate.is_true_of(self, site: Site, calendar: [Day]) -> Bool {
+  served = facts.days_of(site, calendar)
+  @size < site.deposits.size
+    and @estimate.seen == site.deposits[@size].count(moment => is_during(calendar, moment))
+    and @estimate.full_days == served.count(day => facts.was_full(site, @size, day))
+    and @always_filled == facts.always_filled(site, @size, calendar)
+    and (if @estimate.full_days == 0 { @estimate.lost == 0 })
+    and if @estimate.full_days == served.size { @estimate.is_lower_bound }
+}
+
 pub fn analyze(sites: [Site], size_count: Size, calendar: [Day]) -> List<SiteEstimate> {
+  require every site in sites { site.deposits.size == size_count }
+  proved require are_consecutive(calendar)
+  claim result.size == sites.size
+    and every i, site in sites { result[i].is_true_of(site, calendar) }
+
+  // A site's days are worked out again after the fit, so that only one site's are in memory.
+  rates = List.filled_by(size_count, size => fit_size(sites, size, calendar))
+  List.filled_by(sites.size, index => {
+    estimate_site(sites[index], rates.map(by_site => by_site[index]), calendar)
+  })
+}
+
+// Returns each site's rates for one size.
+fn fit_size(sites: [Site], size: Size, calendar: [Day]) -> List<Rates> {
   proved require are_consecutive(calendar)
 
-  deliveries =
-    sites.map(site => days.delivery_weekdays(days_in_service(site, calendar), site.deposits))
+  model.fit(sites.map(site => {
+    Week.of(if has_size(site, size) { observe(site, size, calendar) } else { [] })
+  }))
+}
 
-  var by_site = List.filled(sites.size, List<SizeEstimate>())
-  for size in 0..size_count {
-    // A site's days are worked out again after the fit, so that only one site's are in memory.
-    weeks = sites.map(
-      site => Week.of(if has_size(site, size) { observe(site, size, calendar) } else { [] })
-    )
-    for index, rates in model.fit(weeks) {
-      if not has_size(sites[index], size) { continue }
-      observed = observe(sites[index], size, calendar)
-      by_site[index].push(SizeEstimate {
-        size,
-        estimate: estimate.estimate(observed, rates),
-        always_filled: days.always_filled(observed, deliveries[index]),
-      })
+// `rates` has the site's rates for each size.
+fn estimate_site(site: Site, rates: [Rates], calendar: [Day]) -> SiteEstimate {
+  proved require are_consecutive(calendar)
+  claim result.is_true_of(site, calendar)
+
+  served = days_in_service(site, calendar)
+  deliveries = days.delivery_weekdays(served, site.deposits)
+  var sizes = List<SizeEstimate>()
+  for size in 0..site.deposits.size {
+    invariant every part in sizes { part.size < size and part.is_true_of(site, calendar) }
+    invariant every i in 1..sizes.size { sizes[i - 1].size < sizes[i].size }
+    invariant every done in 0..size {
+      facts.has_size(site, done) == any part in sizes { part.size == done }
+    }
+
+    if has_size(site, size) {
+      sizes.push(estimate_size(site, size, rates[size], deliveries, calendar))
     }
   }
 
-  List.filled_by(sites.size, index => SiteEstimate {
-    name: sites[index].name,
-    days: days_in_service(sites[index], calendar).size,
-    sizes: by_site[index],
-  })
+  SiteEstimate { name: site.name, days: served.size, sizes }
+}
+
+fn estimate_size(
+  site: Site,
+  size: Size,
+  rates: Rates,
+  deliveries: [Weekday],
+  calendar: [Day],
+) -> SizeEstimate {
+  proved require are_consecutive(calendar)
+  proved require every weekday: Weekday {
+    deliveries.has(weekday) == facts.delivers_on(site, weekday, calendar)
+  }
+
+  claim result.size == size and result.is_true_of(site, calendar)
+
+  observed = observe(site, size, calendar)
+  SizeEstimate {
+    size,
+    estimate: estimate.estimate(observed, rates),
+    always_filled: days.always_filled(observed, deliveries),
+  }
 }
 
 fn has_size(site: Site, size: Size) -> Bool {
@@ -53,7 +112,7 @@ fn has_size(site: Site, size: Size) -> Bool {
 // Counting the days before a new site opened would make its demand look low.
 fn days_in_service(site: Site, calendar: [Day]) -> [Day] {
   proved require are_consecutive(calendar)
-  claim result == calendar.filter(day => site.first_event is some(first) and first < day.span.to)
+  claim result == facts.days_of(site, calendar)
   claim are_consecutive(result)
 
   // Leaving those days out loses no deposit.
@@ -67,6 +126,9 @@ fn days_in_service(site: Site, calendar: [Day]) -> [Day] {
 
 fn observe(site: Site, size: Size, calendar: [Day]) -> List<Observation> {
   proved require are_consecutive(calendar)
+  claim size < site.deposits.size and facts.are_observations(result, site, size, calendar)
+  claim result.sum(day => day.deposits)
+    == site.deposits[size].count(moment => is_during(calendar, moment))
 
   unavailable = occupancy.unavailable_spans(site.compartments, size)
   days.observe(days_in_service(site, calendar), site.deposits[size], unavailable)

@@ -13,15 +13,17 @@ pub fn Compartment.new(size: Size, take stays: List<Span>) -> Compartment {
 }
 
 // A parcel fits any compartment of its own size or larger, so all of those have to be full.
+pub spec fn is_unavailable(compartments: [Compartment], size: Size, time: Moment) -> Bool {
+  long_ago <= time < far_ahead and every compartment in compartments {
+    compartment.size < size or covers(compartment.stays, time)
+  }
+}
+
 pub fn unavailable_spans(compartments: [Compartment], size: Size) -> List<Span> {
   claim are_in_turn(result)
   claim every span in result { span.from < span.to }
   claim every time: Moment {
-    if long_ago <= time < far_ahead {
-      covers(result, time) == every compartment in compartments {
-        compartment.size < size or covers(compartment.stays, time)
-      }
-    }
+    covers(result, time) == is_unavailable(compartments, size, time)
   }
 
   var full: List<Span> = [Span { from: long_ago, to: far_ahead }]

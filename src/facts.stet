@@ -1,0 +1,47 @@
+// Says what a site's history means, in the words of README.md. Only claims use these.
+import ./days { Day, Observation, Weekday }
+import ./occupancy
+import ./records { Site }
+
+// A site's days run from its first event to the end of the period.
+pub spec fn days_of(site: Site, calendar: [Day]) -> [Day] {
+  calendar.filter(day => site.first_event is some(first) and first < day.span.to)
+}
+
+pub spec fn has_size(site: Site, size: Size) -> Bool {
+  (any compartment in site.compartments { compartment.size == size })
+    or (site.deposits.get(size) is some(times) and times.size > 0)
+}
+
+pub spec fn was_full(site: Site, size: Size, day: Day) -> Bool {
+  any time: Moment {
+    day.span.has(time) and occupancy.is_unavailable(site.compartments, size, time)
+  }
+}
+
+pub spec fn deposits_on(site: Site, size: Size, day: Day) -> Int {
+  if site.deposits.get(size) is some(times) { times.count(time => day.span.has(time)) } else { 0 }
+}
+
+pub spec fn delivers_on(site: Site, weekday: Weekday, calendar: [Day]) -> Bool {
+  days.is_delivery_weekday(days_of(site, calendar), site.deposits, weekday)
+}
+
+pub spec fn always_filled(site: Site, size: Size, calendar: [Day]) -> Bool {
+  days_of(site, calendar).size > 0 and every day in days_of(site, calendar) {
+    if delivers_on(site, day.weekday, calendar) { was_full(site, size, day) }
+  }
+}
+
+pub spec fn are_observations(
+  found: [Observation],
+  site: Site,
+  size: Size,
+  calendar: [Day],
+) -> Bool {
+  found.size == days_of(site, calendar).size and every i, day in days_of(site, calendar) {
+    found[i].weekday == day.weekday
+      and found[i].deposits == deposits_on(site, size, day)
+      and found[i].is_full == was_full(site, size, day)
+  }
+}
