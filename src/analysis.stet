@@ -19,23 +19,35 @@ pub fn SiteEstimate.total(self) -> Estimate { estimate.total(@sizes.map(size => 
 
 // Says that the counts and the marks are those of the site's own history.
 pub spec fn SiteEstimate.is_true_of(self, site: Site, calendar: [Day]) -> Bool {
-  @name == site.name
-    and @days == facts.days_of(site, calendar).size
-    and (every part in @sizes { part.is_true_of(site, calendar) })
-    and (every i in 1..@sizes.size { @sizes[i - 1].size < @sizes[i].size })
+  has_each_size_once = (every i in 1..@sizes.size { @sizes[i - 1].size < @sizes[i].size })
     and every size in 0..site.deposits.size {
       facts.has_size(site, size) == any part in @sizes { part.size == size }
     }
+
+  @name == site.name
+    and @days == facts.days_of(site, calendar).size
+    and has_each_size_once
+    and (every part in @sizes { part.is_true_of(site, calendar) })
+    and if @sizes.all(part => part.always_filled) {
+      @sizes.any(part => part.estimate.is_lower_bound)
+    }
 }
 
+// This gives the loss only where a size never filled or always did. The fit's answer is tested.
 pub spec fn SizeEstimate.is_true_of(self, site: Site, calendar: [Day]) -> Bool {
   served = facts.days_of(site, calendar)
+  found = @estimate
   @size < site.deposits.size
-    and @estimate.seen == site.deposits[@size].count(moment => is_during(calendar, moment))
-    and @estimate.full_days == served.count(day => facts.was_full(site, @size, day))
+    and found.seen == site.deposits[@size].count(moment => is_during(calendar, moment))
+    and found.full_days == served.count(day => facts.was_full(site, @size, day))
     and @always_filled == facts.always_filled(site, @size, calendar)
-    and (if @estimate.full_days == 0 { @estimate.lost == 0 })
-    and if @estimate.full_days == served.size { @estimate.is_lower_bound }
+    and (if found.full_days == 0 {
+      found.lost == 0 and found.is_lower_bound == served.is_empty()
+    })
+    and (if found.full_days == served.size { found.is_lower_bound })
+    and if @always_filled {
+      found.lost == 0 and (found.is_lower_bound or found.seen == 0)
+    }
 }
 
 pub fn analyze(sites: [Site], size_count: Size, calendar: [Day]) -> List<SiteEstimate> {
@@ -54,15 +66,35 @@ pub fn analyze(sites: [Site], size_count: Size, calendar: [Day]) -> List<SiteEst
 // Returns each site's rates for one size.
 fn fit_size(sites: [Site], size: Size, calendar: [Day]) -> List<Rates> {
   proved require are_consecutive(calendar)
+  claim result.size == sites.size
+    and every i, site in sites { facts.admit_no_ceiling(result[i], site, size, calendar) }
 
-  model.fit(sites.map(site => {
-    Week.of(if has_size(site, size) { observe(site, size, calendar) } else { [] })
-  }))
+  model.fit(sites.map(site => week_of(site, size, calendar)))
+}
+
+fn week_of(site: Site, size: Size, calendar: [Day]) -> Week {
+  proved require are_consecutive(calendar)
+  claim if facts.has_size(site, size) and facts.always_filled(site, size, calendar) {
+    not result.cells.any(cell => cell.is_anchor()) and every day in facts.days_of(site, calendar) {
+      if facts.deposits_on(site, size, day) > 0 { result.cells[day.weekday].has_deposits() }
+    }
+  }
+
+  if not has_size(site, size) { return Week.of([]) }
+  observed = observe(site, size, calendar)
+  proof if facts.always_filled(site, size, calendar) {
+    facts.room_was_no_use(observed, site, size, calendar)
+  }
+
+  Week.of(observed)
 }
 
 // `rates` has the site's rates for each size.
 fn estimate_site(site: Site, rates: [Rates], calendar: [Day]) -> SiteEstimate {
   proved require are_consecutive(calendar)
+  proved require rates.size == site.deposits.size
+    and every size in 0..rates.size { facts.admit_no_ceiling(rates[size], site, size, calendar) }
+
   claim result.is_true_of(site, calendar)
 
   served = days_in_service(site, calendar)
@@ -80,6 +112,10 @@ fn estimate_site(site: Site, rates: [Rates], calendar: [Day]) -> SiteEstimate {
     }
   }
 
+  proof if sizes.size > 0 and sizes.all(part => part.always_filled) {
+    some_size_is_a_bound(sizes, site, calendar)
+  }
+
   SiteEstimate { name: site.name, days: served.size, sizes }
 }
 
@@ -91,6 +127,7 @@ fn estimate_size(
   calendar: [Day],
 ) -> SizeEstimate {
   proved require are_consecutive(calendar)
+  proved require facts.has_size(site, size), facts.admit_no_ceiling(rates, site, size, calendar)
   proved require every weekday: Weekday {
     deliveries.has(weekday) == facts.delivers_on(site, weekday, calendar)
   }
@@ -98,6 +135,11 @@ fn estimate_size(
   claim result.size == size and result.is_true_of(site, calendar)
 
   observed = observe(site, size, calendar)
+  proof if facts.always_filled(site, size, calendar) {
+    facts.room_was_no_use(observed, site, size, calendar)
+    prove estimate.say_nothing_of(rates, observed)
+  }
+
   SizeEstimate {
     size,
     estimate: estimate.estimate(observed, rates),
@@ -132,4 +174,33 @@ fn observe(site: Site, size: Size, calendar: [Day]) -> List<Observation> {
 
   unavailable = occupancy.unavailable_spans(site.compartments, size)
   days.observe(days_in_service(site, calendar), site.deposits[size], unavailable)
+}
+
+// Either some size took a parcel, or all seven weekdays count and every day was full.
+proof fn some_size_is_a_bound(sizes: [SizeEstimate], site: Site, calendar: [Day]) {
+  require are_consecutive(calendar), sizes.size > 0
+  require every part in sizes { part.always_filled and part.is_true_of(site, calendar) }
+  require every size in 0..site.deposits.size {
+    facts.has_size(site, size) == any part in sizes { part.size == size }
+  }
+
+  claim sizes.any(part => part.estimate.is_lower_bound)
+
+  served = facts.days_of(site, calendar)
+  prove every day in calendar {
+    every moment: Moment {
+      if day.span.has(moment) { is_during(calendar, moment) }
+    }
+  }
+
+  if site.deposits.find_where(times => times.any(moment => is_during(calendar, moment)))
+      is some(size) {
+    prove facts.has_size(site, size)
+    prove site.deposits[size].count(moment => is_during(calendar, moment)) > 0
+    prove any part in sizes { part.size == size and part.estimate.is_lower_bound }
+  } else {
+    prove every day in served { not days.has_deposit(day, site.deposits) }
+    prove every day in served { facts.was_full(site, sizes[0].size, day) }
+    prove sizes[0].estimate.is_lower_bound
+  }
 }

@@ -30,6 +30,15 @@ pub spec fn are_in_order(times: [Moment]) -> Bool {
 // at least `deposits`. Otherwise it was exactly that.
 pub data Observation { weekday: Weekday, deposits: Size, is_full: Bool }
 
+// Says that there was room only on weekdays that never had a deposit.
+pub spec fn had_no_useful_room(observed: [Observation]) -> Bool {
+  every open in observed {
+    every day in observed {
+      open.is_full or day.weekday != open.weekday or day.deposits == 0
+    }
+  }
+}
+
 // Lists the days from `first` through `last`. A date that the zone skipped has no time in it, and
 // is left out.
 pub fn calendar(first: time.Date, last: time.Date, local: zone.Zone) -> List<Day> {

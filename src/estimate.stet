@@ -24,12 +24,26 @@ pub fn Estimate.demand(self) -> Parcels {
   whole(@seen) + @lost
 }
 
+// Says that the rates give no estimate of any day, except that one without deposits had no demand.
+pub spec fn say_nothing_of(rates: Rates, days: [Observation]) -> Bool {
+  every day in days {
+    if rates[day.weekday] is some(rate) { rate == 0.0 and day.deposits == 0 }
+  }
+}
+
 pub fn estimate(days: [Observation], rates: Rates) -> Estimate {
   claim result.seen == days.sum(day => day.deposits)
   claim result.full_days == days.count(day => day.is_full)
+  claim result.is_lower_bound
+    == (days.all(day => day.is_full) or days.any(day => day.is_full and rates[day.weekday] is none))
   claim if days.all(day => day.is_full) { result.is_lower_bound and result.lost == 0 }
   claim if days.size > 0 and not days.any(day => day.is_full) {
     result.lost == 0 and not result.is_lower_bound
+  }
+
+  claim if say_nothing_of(rates, days) {
+    result.lost == 0
+      and if days.any(day => day.is_full and day.deposits > 0) { result.is_lower_bound }
   }
 
   seen = days.sum(day => day.deposits)
@@ -43,7 +57,10 @@ pub fn estimate(days: [Observation], rates: Rates) -> Estimate {
   }
 
   var excess = 0.0, is_lower_bound = false
-  for day in days {
+  for at, day in days {
+    invariant if say_nothing_of(rates, days) { excess == 0.0 }
+    invariant is_lower_bound == days[..at].any(done => done.is_full and rates[done.weekday] is none)
+
     if not day.is_full { continue }
     if rates[day.weekday] is some(rate) {
       excess += poisson.tail(rate, day.deposits).excess
@@ -52,8 +69,14 @@ pub fn estimate(days: [Observation], rates: Rates) -> Estimate {
     }
   }
 
-  lost = Hundredths.from_float(excess, :half_even) else panic("the excess is finite")
-  Estimate { full_days, seen, lost, is_lower_bound }
+  Estimate { full_days, seen, lost: rounded(excess), is_lower_bound }
+}
+
+fn rounded(excess: F64) -> Parcels {
+  claim if excess == 0.0 { result == 0 }
+
+  if excess == 0.0 { return 0 }  // A proof can't see what `from_float` returns.
+  Hundredths.from_float(excess, :half_even) else panic("the excess is finite")
 }
 
 // Adds up a site's sizes. It counts as full on the days when every size filled, and those are the

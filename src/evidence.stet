@@ -17,14 +17,28 @@ pub fn Cell.deposits(self) -> Int {
   @open_deposits + @full_days.map((deposits, count) => deposits * count).sum()
 }
 
+pub fn Cell.has_deposits(self) -> Bool {
+  @open_deposits > 0 or @full_days.any((deposits, _) => deposits > 0)
+}
+
 // An anchor's own days bound its rate from both sides.
-fn Cell.is_anchor(self) -> Bool { @open_days > 0 and @deposits() > 0 }
+pub fn Cell.is_anchor(self) -> Bool { @open_days > 0 and @has_deposits() }
+
+pub spec fn Cell.sums_up(self, weekday: Int, observations: [Observation]) -> Bool {
+  (@open_days > 0) == (any day in observations { day.weekday == weekday and not day.is_full })
+    and @has_deposits() == any day in observations { day.weekday == weekday and day.deposits > 0 }
+}
 
 pub data Week { cells: List<Cell> } where cells.size == 7
 
 pub fn Week.of(observations: [Observation]) -> Week {
+  claim every weekday, cell in result.cells { cell.sums_up(weekday, observations) }
+
   var cells = List.filled(7, Cell {})
-  for day in observations {
+  for at, day in observations {
+    invariant cells.size == 7
+    invariant every weekday, cell in cells { cell.sums_up(weekday, observations[..at]) }
+
     edit cell = cells[day.weekday]
     if day.is_full {
       cell.full_days.increment(day.deposits)
@@ -37,7 +51,7 @@ pub fn Week.of(observations: [Observation]) -> Week {
   Week { cells }
 }
 
-fn Week.has_deposits(self) -> Bool { @cells.any(cell => cell.deposits() > 0) }
+fn Week.has_deposits(self) -> Bool { @cells.any(cell => cell.has_deposits()) }
 
 pub type Basis = fitted | zero | unknown
 
@@ -51,6 +65,16 @@ pub type Weekdays {
 }
 
 pub fn Weekdays.of(sites: [Week]) -> Weekdays {
+  // Other sites can't put a ceiling on the demand at a site that has no anchor.
+  claim every site in sites {
+    every weekday: Weekday {
+      if not site.cells.any(cell => cell.is_anchor()) {
+        result.basis(site, weekday) is :unknown
+          or (result.basis(site, weekday) is :zero and not site.cells[weekday].has_deposits())
+      }
+    }
+  }
+
   var group = [0, 1, 2, 3, 4, 5, 6], is_used = [false; 7], is_idle = [false; 7]
   for site in sites {
     var linked = List<Int>()
@@ -65,7 +89,13 @@ pub fn Weekdays.of(sites: [Week]) -> Weekdays {
   }
 
   for weekday in 0..7 {
-    is_used[weekday] = sites.any(site => site.cells[weekday].deposits() > 0)
+    invariant every day in 0..7 {
+      if is_idle[day] {
+        every site in sites { not site.cells[day].has_deposits() }
+      }
+    }
+
+    is_used[weekday] = sites.any(site => site.cells[weekday].has_deposits())
     is_idle[weekday] = not is_used[weekday]
       and sites.any(site => site.cells[weekday].open_days > 0 and site.has_deposits())
   }

@@ -1,5 +1,6 @@
 // Says what a site's history means, in the words of README.md. Only claims use these.
 import ./days { Day, Observation, Weekday }
+import ./model { Rates }
 import ./occupancy
 import ./records { Site }
 
@@ -43,5 +44,24 @@ pub spec fn are_observations(
     found[i].weekday == day.weekday
       and found[i].deposits == deposits_on(site, size, day)
       and found[i].is_full == was_full(site, size, day)
+  }
+}
+
+// A size that always filled gets no rate on a day when it took a parcel, and none but 0 on others.
+pub spec fn admit_no_ceiling(rates: Rates, site: Site, size: Size, calendar: [Day]) -> Bool {
+  if has_size(site, size) and always_filled(site, size, calendar) {
+    every day in days_of(site, calendar) {
+      if rates[day.weekday] is some(rate) { rate == 0.0 and deposits_on(site, size, day) == 0 }
+    }
+  }
+}
+
+// A size that always filled was full whenever it took a parcel, and on all days of that weekday.
+pub proof fn room_was_no_use(found: [Observation], site: Site, size: Size, calendar: [Day]) {
+  require are_observations(found, site, size, calendar), always_filled(site, size, calendar)
+  claim days.had_no_useful_room(found)
+
+  prove every day in days_of(site, calendar) {
+    if deposits_on(site, size, day) > 0 { days.has_deposit(day, site.deposits) }
   }
 }

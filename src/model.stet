@@ -39,6 +39,17 @@ fn Parameters.largest(self) -> F64 {
 }
 
 pub fn fit(sites: [Week]) -> List<Rates> {
+  claim result.size == sites.size
+
+  // A site that has no anchor gets no rate, except 0 on a weekday without deposits.
+  claim every i, site in sites {
+    every weekday: Weekday {
+      if not site.cells.any(cell => cell.is_anchor()) and result[i][weekday] is some(rate) {
+        rate == 0.0 and not site.cells[weekday].has_deposits()
+      }
+    }
+  }
+
   weekdays = Weekdays.of(sites)
   terms = sites.map(site => {
     all_weekdays

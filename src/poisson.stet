@@ -13,6 +13,7 @@ pub fn Tail.information(self) -> F64 { @slope * @excess }
 // Both branches sum terms that only shrink, so neither overflows or loses a tiny tail to rounding.
 pub fn tail(rate: F64, seen: Size) -> Tail {
   require rate.is_finite() and rate >= 0.0
+  claim if seen == 0 and rate == 0.0 { result.excess == 0.0 }
 
   if seen == 0 { return Tail { excess: rate, slope: 0.0 } }
   if rate < F64(seen) { sum_upward(rate, F64(seen)) } else { sum_downward(rate, F64(seen)) }
