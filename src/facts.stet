@@ -34,6 +34,12 @@ pub spec fn always_filled(site: Site, size: Size, calendar: [Day]) -> Bool {
   }
 }
 
+pub spec fn all_sizes_always_filled(site: Site, calendar: [Day]) -> Bool {
+  every size in 0..site.deposits.size {
+    if has_size(site, size) { always_filled(site, size, calendar) }
+  }
+}
+
 pub spec fn are_observations(
   found: [Observation],
   site: Site,

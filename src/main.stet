@@ -7,10 +7,9 @@ import io
 import system
 import time
 import tzdata
-import ./analysis
 import ./days
 import ./period { Period, Silence }
-import ./ranking { Standing }
+import ./ranking
 import ./records { CompartmentRow, EventRow, Records, Rejection }
 import ./report
 
@@ -119,8 +118,7 @@ fn run(options: Options) {
   chosen = choose_period(options, dates)
 
   calendar = days.calendar(chosen.first, chosen.last, local)
-  estimates = analysis.analyze(sites, size_names.size, calendar)
-  ranked = ranking.rank(estimates.map(site => Standing.of(site)))
+  ranked = ranking.rank_sites(sites, size_names.size, calendar)
   output = if options.csv {
     report.as_csv(ranked, size_names)
   } else {

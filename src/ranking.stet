@@ -1,13 +1,28 @@
 // Orders the sites by how much they need another column of doors.
 import ./analysis { SiteEstimate }
+import ./days { Day, are_consecutive }
 import ./estimate { Estimate, Parcels }
+import ./facts
+import ./records { Site }
 
-pub data Standing {
-  site: SiteEstimate,
-  total: Estimate,
-  always_filled: Bool,
-  lost_per_week: Parcels,  // This compares sites that were in service for different times.
-  seen_per_week: Parcels,
+// The weekly figures compare sites that were in service for different times.
+pub type Standing {
+  pub readonly site: SiteEstimate,
+  pub readonly total: Estimate,
+  pub readonly always_filled: Bool,
+  pub readonly lost_per_week: Parcels,
+  pub readonly seen_per_week: Parcels,
+}
+  claim @always_filled == @site.sizes.all(size => size.always_filled)
+  claim @total.seen == @site.sizes.sum(size => size.estimate.seen)
+  claim @total.lost.units == @site.sizes.sum(size => size.estimate.lost.units)
+  claim @total.is_lower_bound == @site.sizes.any(size => size.estimate.is_lower_bound)
+  claim is_weekly(@lost_per_week.units, @total.lost.units, @site.days)
+  claim is_weekly(@seen_per_week.units, 100 * @total.seen, @site.days)
+
+// Says that `weekly` is a nearest whole number to seven days' share of `amount`.
+spec fn is_weekly(weekly: Int, amount: Int, days: Int) -> Bool {
+  if days == 0 { weekly == 0 } else { -days <= 2 * (weekly * days - 7 * amount) <= days }
 }
 
 pub fn Standing.of(take site: SiteEstimate) -> Standing {
@@ -24,27 +39,74 @@ pub fn Standing.of(take site: SiteEstimate) -> Standing {
 }
 
 fn per_week(parcels: Parcels, days: Size) -> Parcels {
+  claim is_weekly(result.units, parcels.units, days)
+
   if days == 0 { 0 } else { (parcels * 7).div(days, :half_even) }
 }
 
 // Returns the smallest size that always filled, or else the one that lost the most, or the smaller
 // of two that tie.
 pub fn Standing.worst_size(self) -> Size? {
+  claim (result is none)
+    == every part in @site.sizes { not part.always_filled and part.estimate.full_days == 0 }
+
   if @site.sizes.first_where(size => size.always_filled) is some(worst) { return worst.size }
   filled = @site.sizes.filter(size => size.estimate.full_days > 0)
   filled.min_by(size => -size.estimate.lost.units)?.size
 }
 
-// Sites that tie keep their order.
-pub fn rank(take standings: List<Standing>) -> List<Standing> {
-  claim is_permutation(result, old standings)
-  claim every later in 0..result.size {
+// Estimates every site's losses, and ranks the sites. Those that tie keep their order.
+pub fn rank_sites(sites: [Site], size_count: Size, calendar: [Day]) -> List<Standing> {
+  proved require are_consecutive(calendar)
+  claim result.size == sites.size
+  claim every site in sites {
+    any standing in result { standing.site.is_true_of(site, calendar) }
+  }
+
+  claim every standing in result {
+    any site in sites { standing.site.is_true_of(site, calendar) }
+  }
+
+  claim is_ranked(result)
+
+  rank(analysis.analyze(sites, size_count, calendar).map(site => Standing.of(site)))
+}
+
+// A site that always filled is never below one that didn't, and never passes for an estimate. This
+// is said of the sites' own histories, and not of the marks that they were given.
+pub proof fn overload_is_never_hidden(
+  ranked: [Standing],
+  calendar: [Day],
+  overloaded: Site,
+  place: Size,
+  other: Site,
+  other_place: Size,
+) {
+  require is_ranked(ranked), place < ranked.size, other_place < ranked.size
+  require ranked[place].site.is_true_of(overloaded, calendar)
+  require ranked[other_place].site.is_true_of(other, calendar)
+  require facts.all_sizes_always_filled(overloaded, calendar)
+
+  claim ranked[place].always_filled
+  claim ranked[place].total.is_lower_bound and ranked[place].total.lost == 0
+  claim if not facts.all_sizes_always_filled(other, calendar) {
+    place < other_place and not ranked[other_place].always_filled
+  }
+}
+
+pub spec fn is_ranked(standings: [Standing]) -> Bool {
+  every later in 0..standings.size {
     every earlier in 0..later {
-      result[earlier].always_filled
-        or (not result[later].always_filled
-          and result[earlier].lost_per_week >= result[later].lost_per_week)
+      standings[earlier].always_filled
+        or (not standings[later].always_filled
+          and standings[earlier].lost_per_week >= standings[later].lost_per_week)
     }
   }
+}
+
+fn rank(take standings: List<Standing>) -> List<Standing> {
+  claim is_permutation(result, old standings)
+  claim is_ranked(result)
 
   standings.sort_by(
     standing => (
