@@ -83,6 +83,8 @@ fn rejected(file: cli.File, rejection: Rejection) -> Failure {
 }
 
 fn choose_period(options: Options, dates: [time.Date]) -> Period {
+  proved require period.are_in_order(dates)
+
   if dates.is_empty() {
     fail Failure.rejected("{options.events.text()}: there are no events")
   }

@@ -609,7 +609,7 @@ test "there's a warning exactly when a silent week counts" (
     log.add("{date_of(day)} 00:00,site{number % 2},{number},deposit\n")
   }
 
-  var silent_days = 0, has_gap = false, last_event: Int? = none
+  var silent_days = 0, longest = 6, gap_warning = "", last_event: Int? = none
   for day in 0..=first + length {
     if event_days.any(event_day => event_day == day) {
       last_event = day
@@ -618,7 +618,12 @@ test "there's a warning exactly when a silent week counts" (
       silent_days += 1
     }
 
-    if silent_days >= 7 and event_days.any(later => later > day) { has_gap = true }
+    next_event = event_days.filter(later => later > day).min()
+    if silent_days > longest and last_event is some(before) and next_event is some(after) {
+      longest = silent_days
+      gap_warning = "locker-demand: warning: no site has an event between {date_of(before)} and "
+        + "{date_of(after)}, and those days count (see --from and --to)\n"
+    }
   }
 
   with_tool(() => {
@@ -628,9 +633,8 @@ test "there's a warning exactly when a silent week counts" (
     end = event_days.max() else panic("there's an event")
     is_past_end = silent_days >= 7 and last_event == end
     expect outcome.exit_code == 0
-    expect outcome.stderr.contains("warning: no site has an event between") == has_gap
-    expect outcome.stderr.ends_with(end_warning("{date_of(end)}")) == is_past_end
-    expect outcome.stderr.count("\n") == [has_gap, is_past_end].count(is_warned => is_warned)
+    expect outcome.stderr
+      == gap_warning + if is_past_end { end_warning("{date_of(end)}") } else { "" }
   })
 }
 

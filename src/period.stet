@@ -4,11 +4,25 @@ import time { Date }
 // From `first` through `last`.
 pub data Period { first: Date, last: Date } where first <= last
 
+pub spec fn are_in_order(dates: [Date]) -> Bool {
+  every later in 0..dates.size {
+    every earlier in 0..later { dates[earlier] <= dates[later] }
+  }
+}
+
 // A silence this long across every site is more likely a hole in the log, or a mistyped date.
 const suspect_gap_days = 7
 
-// An end that isn't given is the log's. Returns none if that leaves no days. `dates` is sorted.
+// An end that isn't given is the log's. Returns none if that leaves no days.
 pub fn Period.choose(dates: [Date], from: Date?, to: Date?) -> Period? {
+  proved require are_in_order(dates)
+
+  // Only --from and --to can leave an event out.
+  claim every date in dates {
+    (result is some(chosen) and chosen.first <= date <= chosen.last)
+      == ((from else date) <= date <= (to else date))
+  }
+
   first = from else try dates.first()
   last = to else try dates.last()
   if first <= last { Period { first, last } } else { none }
@@ -24,13 +38,53 @@ spec fn Period.counts_silent_week(self, dates: [Date], start: Int) -> Bool {
     and every date in dates { not (start <= date.day_number() <= start + 6) }
 }
 
+// Says whether such a week comes before the log's last event, or after it.
+spec fn Period.has_silent_week(self, dates: [Date], is_after_log: Bool) -> Bool {
+  any start: Int {
+    @counts_silent_week(dates, start)
+      and is_after_log == (start > dates[dates.size - 1].day_number())
+  }
+}
+
+// Counts the period's days that are strictly between two dates.
+spec fn Period.days_between(self, before: Date, after: Date) -> Int {
+  min(after.day_number() - 1, @last.day_number())
+    - max(before.day_number(), @first.day_number() - 1)
+}
+
+// Says that `gap` runs from one event to the next, with a week or more that counts between them,
+// and that no other gap has more.
+spec fn Period.is_longest_gap(self, dates: [Date], gap: Period) -> Bool {
+  length = @days_between(gap.first, gap.last)
+  length >= 7
+    and (any i in 1..dates.size { gap.first == dates[i - 1] and gap.last == dates[i] })
+    and every i in 1..dates.size { @days_between(dates[i - 1], dates[i]) <= length }
+}
+
 // Each of these holds the dates of the events beside it.
 pub type Silence = between(Period) | after_log(Date)
 
-// Returns the silences that the planner should be warned of. `dates` is sorted.
+// Returns the silences that the planner should be warned of.
 pub fn Period.suspect_silences(self, dates: [Date]) -> List<Silence> {
+  proved require are_in_order(dates)
+
   claim every start: Int {
     if @counts_silent_week(dates, start) { result.size > 0 }
+  }
+
+  // Each kind of warning is given once if it's due, whatever the other does, and otherwise never.
+  claim result.count(silence => silence is :between(_)) == Int(@has_silent_week(dates, false))
+  claim result.count(silence => silence is :after_log(_)) == Int(@has_silent_week(dates, true))
+  claim every silence in result {
+    match silence {
+      :between(gap) => @is_longest_gap(dates, gap)
+      :after_log(end) => dates.last() == end
+    }
+  }
+
+  proof order_is_by_day_number(dates)
+  prove if dates.last() is some(end) and @days_after(end) >= 7 {
+    @counts_silent_week(dates, max(end.day_number() + 1, @first.day_number()))
   }
 
   var found = List<Silence>()
@@ -49,6 +103,11 @@ fn Period.days_after(self, date: Date) -> Int {
 
 // Returns the dates on either side of the period's longest silence between events, if it's suspect.
 fn Period.suspect_gap(self, dates: [Date]) -> Period? {
+  proved require are_in_order(dates)
+  claim (result is not none) == @has_silent_week(dates, false)
+  claim if result is some(gap) { @is_longest_gap(dates, gap) }
+
+  proof order_is_by_day_number(dates)
   var longest: Period? = none, longest_days = suspect_gap_days - 1
   for index in 1..dates.size {
     // Until a gap is found, any silent week is still ahead.
@@ -58,14 +117,32 @@ fn Period.suspect_gap(self, dates: [Date]) -> Period? {
       }
     }
 
+    invariant every i in 1..index { @days_between(dates[i - 1], dates[i]) <= longest_days }
+    invariant if longest is some(gap) {
+      longest_days == @days_between(gap.first, gap.last)
+        and longest_days >= 7
+        and (any i in 1..dates.size { gap.first == dates[i - 1] and gap.last == dates[i] })
+        and @has_silent_week(dates, false)
+    }
+
     (before, after) = (dates[index - 1], dates[index])
     first_silent = max(before.day_number() + 1, @first.day_number())
     last_silent = min(after.day_number() - 1, @last.day_number())
     if last_silent - first_silent + 1 > longest_days {
+      prove @counts_silent_week(dates, first_silent)
       longest = Period { first: before, last: after }
       longest_days = last_silent - first_silent + 1
     }
   }
 
   longest
+}
+
+proof fn order_is_by_day_number(dates: [Date]) {
+  require are_in_order(dates)
+  claim every later in 0..dates.size {
+    every earlier in 0..later { dates[earlier].day_number() <= dates[later].day_number() }
+  } by {
+    time.epoch_day_is_monotonic(dates[later], dates[earlier])
+  }
 }
