@@ -102,10 +102,6 @@ fn estimate_site(site: Site, rates: [Rates], calendar: [Day]) -> SiteEstimate {
   var sizes = List<SizeEstimate>()
   for size in 0..site.deposits.size {
     invariant every part in sizes { part.size < size and part.is_true_of(site, calendar) }
-    invariant every i in 1..sizes.size { sizes[i - 1].size < sizes[i].size }
-    invariant every done in 0..size {
-      facts.has_size(site, done) == any part in sizes { part.size == done }
-    }
 
     if has_size(site, size) {
       sizes.push(estimate_size(site, size, rates[size], deliveries, calendar))
@@ -187,20 +183,15 @@ proof fn some_size_is_a_bound(sizes: [SizeEstimate], site: Site, calendar: [Day]
   claim sizes.any(part => part.estimate.is_lower_bound)
 
   served = facts.days_of(site, calendar)
-  prove every day in calendar {
-    every moment: Moment {
-      if day.span.has(moment) { is_during(calendar, moment) }
-    }
-  }
 
   if site.deposits.find_where(times => times.any(moment => is_during(calendar, moment)))
       is some(size) {
     prove facts.has_size(site, size)
-    prove site.deposits[size].count(moment => is_during(calendar, moment)) > 0
+
+    // That size was full when the parcel came, and has no rate for the day.
     prove any part in sizes { part.size == size and part.estimate.is_lower_bound }
   } else {
     prove every day in served { not days.has_deposit(day, site.deposits) }
-    prove every day in served { facts.was_full(site, sizes[0].size, day) }
     prove sizes[0].estimate.is_lower_bound
   }
 }

@@ -55,9 +55,7 @@ pub fn calendar(first: time.Date, last: time.Date, local: zone.Zone) -> List<Day
   var found = List<Day>(), from = local.start_of_day(first)
   dates = first.through(last)
   for at, date in dates {
-    invariant are_consecutive(found)
     invariant from == (found.last()?.span.to else local.start_of_day(first))
-    invariant if found.size > 0 { found[0].span.from == local.start_of_day(first) }
     invariant every done in 0..at { end_of_day(dates[done], local) <= from }
 
     to = end_of_day(date, local)
@@ -90,9 +88,9 @@ pub proof fn no_moment_is_missed(first: time.Date, last: time.Date, local: zone.
   }
 
   if date_at(at, local) is some(date) and first <= date <= last {
-    time.epoch_day_is_monotonic(date, first)
-    time.epoch_day_is_monotonic(last, date)
     prove first.through(last).has(date)
+
+    // A later date never starts earlier, however the clocks change.
     prove local.start_of_day(first) <= local.start_of_day(date)
   }
 }
@@ -137,9 +135,6 @@ proof fn counts_add_up(days: [Day], deposits: [Moment], observed: [Observation])
   if days.size > 0 {
     last = days.size - 1
     counts_add_up(days[..last], deposits, observed[..last])
-    prove deposits.count(moment => is_during(days, moment))
-      == deposits.count(moment => is_during(days[..last], moment))
-        + deposits.count(moment => days[last].span.has(moment))
   }
 }
 

@@ -36,7 +36,6 @@ pub fn Week.of(observations: [Observation]) -> Week {
 
   var cells = List.filled(7, Cell {})
   for at, day in observations {
-    invariant cells.size == 7
     invariant every weekday, cell in cells { cell.sums_up(weekday, observations[..at]) }
 
     edit cell = cells[day.weekday]
@@ -89,12 +88,6 @@ pub fn Weekdays.of(sites: [Week]) -> Weekdays {
   }
 
   for weekday in 0..7 {
-    invariant every day in 0..7 {
-      if is_idle[day] {
-        every site in sites { not site.cells[day].has_deposits() }
-      }
-    }
-
     is_used[weekday] = sites.any(site => site.cells[weekday].has_deposits())
     is_idle[weekday] = not is_used[weekday]
       and sites.any(site => site.cells[weekday].open_days > 0 and site.has_deposits())

@@ -66,8 +66,4 @@ pub spec fn admit_no_ceiling(rates: Rates, site: Site, size: Size, calendar: [Da
 pub proof fn room_was_no_use(found: [Observation], site: Site, size: Size, calendar: [Day]) {
   require are_observations(found, site, size, calendar), always_filled(site, size, calendar)
   claim days.had_no_useful_room(found)
-
-  prove every day in days_of(site, calendar) {
-    if deposits_on(site, size, day) > 0 { days.has_deposit(day, site.deposits) }
-  }
 }

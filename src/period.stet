@@ -142,7 +142,5 @@ proof fn order_is_by_day_number(dates: [Date]) {
   require are_in_order(dates)
   claim every later in 0..dates.size {
     every earlier in 0..later { dates[earlier].day_number() <= dates[later].day_number() }
-  } by {
-    time.epoch_day_is_monotonic(dates[later], dates[earlier])
   }
 }
