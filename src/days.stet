@@ -75,7 +75,9 @@ pub fn date_at(moment: Moment, local: zone.Zone) -> time.Date? {
   // Clocks that go back across midnight show the old date again, after the new day has begun.
   var date = local.to_local(moment).date
   while moment >= end_of_day(date, local) { date = try date.plus_days(1) }
-  if moment < local.start_of_day(date) { none } else { date }
+
+  // This runs for every event, and only the calendar's first and last years need the test.
+  if not (0 < date.year < 9999) and moment < local.start_of_day(date) { none } else { date }
 }
 
 // A moment whose date is in the period falls on one of its days. The library's zones promise
