@@ -43,8 +43,8 @@ Both files are CSV with a header. Rows may be in any order, and other columns ar
 | `--csv` | Print CSV, with a row for each site and size. |
 
 Days with no event at any site still count, so seven or more in a row get a warning on standard
-error, whether they're inside the log or after its last event. Days before the log's first event
-count for no site, and get none.
+error, whether they're inside the log or after its last event. Of several such gaps inside the log,
+it names the longest. Days before the log's first event count for no site, and get none.
 
 It exits with 1 if a file is rejected, 2 for a bad option or an unreadable file, and 3 if the
 output couldn't be written. A year at 1,000 sites (13 million events) takes about 5 seconds.
@@ -72,23 +72,42 @@ a week or so can mark a quiet site, and one holiday with room on a delivery week
 away.
 
 ## What's proved
+The proofs start from each site's deposits and pickups, and end at the figures that the report is
+given. Reading the files and printing are outside them.
+
 - A compartment's history is accepted exactly when its deposits and pickups can take turns, so no
   compartment ever holds two parcels.
-- A size is unavailable at exactly the times when every compartment of that size or larger is full.
-- Estimated demand is the deposits counted plus the loss, and so is never below them. That the loss
-  from the fit isn't negative is checked at run time.
-- A size whose days were all full gets only its deposits, as a lower bound, and that makes its
-  site's total a lower bound too. A size with no full days has lost nothing.
-- The ranking keeps each site once. Those marked as always filled come first, and the rest follow
-  in order of weekly loss.
-- Given the dates that have events, if seven days in a row count and have none, then a silence is
-  found to warn of. Collecting the dates, and which warnings are printed, are only tested.
+- A size is unavailable at exactly the times when every compartment of that size or larger is full,
+  and a site's full days are exactly those of its days that have such a time.
+- The days follow one another with no gap or overlap. Each deposit during them is counted on exactly
+  one, even at a site that opened late. For the years 1 to 9998, a time whose date is in the period
+  is on one of those days. That each day has the right midnights and weekday is only tested.
+- Estimated demand is the deposits counted plus the loss, and so is never below them.
+- A size with no full days has lost nothing. One whose days were all full gets only its deposits, as
+  a lower bound. A site's total is a lower bound exactly when one of its sizes is.
+- A size or a site is marked as always filled exactly when its history meets the rule above, with
+  its own delivery weekdays. Such a site's loss is a lower bound of 0, whatever the other sites
+  show, and so is that of such a size if it took a parcel in the period.
+- The ranking keeps each site once. Those that always filled come first, and the rest follow in
+  order of weekly loss. That's the sum of a site's losses, times 7, over its days, to the nearest
+  hundredth.
+- Given the dates that have events, a silence inside the log is found exactly when seven days in a
+  row there count and have none, and so is one after its end. The first names the events around the
+  longest such gap, and the second names the last event. Shorter gaps aren't named.
+
+## What's checked at run time
+That the fit settles, and that its losses are finite and not negative. If one of these checks
+failed, the command would stop without a report.
 
 ## What's only tested
-- Reading the files, cutting time into days, counting deposits and full days, and printing. The
-  whole command is compared with a simple model, on generated logs with shuffled rows.
-- The fit and the expected losses, against exact sums, the likelihood's definition and simulated
-  lockers whose true losses are known.
-- Finding a site's delivery weekdays, marking it as always filled, and that its loss is then a lower
-  bound. These are compared with the model, on generated weekly routines.
-- Deciding which rates the data can't pin down, a site's weekly figures and its worst size.
+The whole command is compared with simple models, on generated logs with shuffled rows. These have
+ties, weekly routines, late openings, `--from` and `--to`, and seven kinds of clock change.
+
+- Reading the files, giving each row to its compartment and size, and collecting the dates. So it's
+  only tested that the order of the rows doesn't matter.
+- The loss of a size that filled on some days but not always, and whether it's a lower bound. Both
+  are compared with a slow fit by another method, the loss to its last printed digit. The fit is
+  also tested against exact sums, the likelihood's definition and simulated lockers whose true
+  losses are known.
+- Which size is the worst, and the order of sites with the same weekly loss.
+- Printing the report, its `>=` marks and the warnings, and the exit codes.

@@ -1,4 +1,4 @@
-// Takes each size in turn from occupancy, through the fit, to an estimate for every site.
+// Fits each size from all the sites' days, and then makes each site's estimates.
 import ./days { Day, Observation, Weekday, are_consecutive, is_during }
 import ./estimate { Estimate }
 import ./evidence { Week }
