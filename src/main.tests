@@ -188,7 +188,7 @@ test "a reader that goes away ends the tool with 141" with scenarios {
 }
 
 // `deposits` has a count for each day from Monday 2 March on. Those parcels stay from 10 to 18.
-data Column { site: Text, size: Text, doors: Int, deposits: Text }
+data Column { site: Text, size: Text, doors: Int, deposits: Text, parcel_size: Text = "" }
 
 const library = Column {
   site: "Library",
@@ -205,7 +205,7 @@ const station = Column {
 }
 
 fn write_columns(columns: [Column]) {
-  var doors = "site,compartment,size\n", log = "time,site,compartment,event\n"
+  var doors = "site,compartment,size\n", log = "time,site,compartment,event,parcel_size\n"
   for column in columns {
     for number in 0..column.doors {
       door = "{column.site},{column.size}{number + 1}"
@@ -213,7 +213,7 @@ fn write_columns(columns: [Column]) {
       for day, count in column.deposits.words().list() {
         if number >= (count.to_int() else panic("that's a count")) { continue }
         date = "2026-03-{(day + 2).zero_pad(2)}"
-        log.add("{date} 10:00,{door},deposit\n{date} 18:00,{door},pickup\n")
+        log.add("{date} 10:00,{door},deposit,{column.parcel_size}\n{date} 18:00,{door},pickup,\n")
       }
     }
   }
@@ -335,6 +335,22 @@ test "a size that fills on every delivery day is the worst" with scenarios {
 
         """,
     }
+  })
+}
+
+// Station's large door is free only on Sundays, when Library gets parcels and Station doesn't.
+test "a size that smaller parcels always filled gets only a lower bound" with scenarios {
+  with_tool(() => {
+    small_doors = each(1, 2)
+    daily = Column { ..station, doors: 1, deposits: "1 1 1 1 1 1 0 1 1 1 1 1 1" }
+    write_columns([
+      Column { ..daily, size: "S", doors: small_doors },
+      Column { ..daily, size: "L", parcel_size: "S" },
+      Column { ..library, size: "L", deposits: "3 1 1 2 1 1 1 1 2 1 1 1 3 1" },
+    ])
+    expect run_command("doors log --csv").stdout
+      .contains(",Station,L,14,12,0,0.00,0.00,lower_bound\n")
+    expect run_command("doors log").stdout.contains("Station    14    24  >= 0.00      >= 0.00  ")
   })
 }
 
