@@ -45,9 +45,7 @@ pub spec fn SizeEstimate.is_true_of(self, site: Site, calendar: [Day]) -> Bool {
       found.lost == 0 and found.is_lower_bound == served.is_empty()
     })
     and (if found.full_days == served.size { found.is_lower_bound })
-    and if @always_filled {
-      found.lost == 0 and (found.is_lower_bound or found.seen == 0)
-    }
+    and if @always_filled { found.lost == 0 and found.is_lower_bound }
 }
 
 pub fn analyze(sites: [Site], size_count: Size, calendar: [Day]) -> List<SiteEstimate> {

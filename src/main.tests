@@ -601,6 +601,7 @@ test "a site is marked, bounded and first exactly when it filled on all its deli
         world.always_filled(site, size_letters.find(row[2]) else panic("that's a size"), first)
       })
 
+      expect filled.all(row => row[8] == "lower_bound")
       if filled.size == sizes.size {
         expect line.ends_with("  all (always filled)") and not is_past_marked
         expect line.count(">=") == 2 and sizes.any(row => row[8] == "lower_bound")
@@ -733,7 +734,8 @@ test "each loss matches a plain fit, to the last digit" (seed: u16) with scenari
         some([_, _, _, _, _, seen, lost, demand, kind]) = row else panic("it has a row")
         expect (F64(hundredths(lost)) - 100.0 * loss.parcels).abs() <= 0.501
         expect hundredths(demand) == hundredths("{seen}.00") + hundredths(lost)
-        expect kind == if loss.is_lower_bound { "lower_bound" } else { "estimate" }
+        is_bound = loss.is_lower_bound or drawn.always_filled(lockers[at], size)
+        expect kind == if is_bound { "lower_bound" } else { "estimate" }
       }
     }
   })

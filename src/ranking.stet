@@ -89,6 +89,7 @@ pub proof fn overload_is_never_hidden(
 
   claim ranked[place].always_filled
   claim ranked[place].total.is_lower_bound and ranked[place].total.lost == 0
+  claim every part in ranked[place].site.sizes { part.estimate.is_lower_bound }
   claim if not facts.all_sizes_always_filled(other, calendar) {
     place < other_place and not ranked[other_place].always_filled
   }
