@@ -46,6 +46,6 @@
   that weekday to its others. The bound then includes the estimate for the other weekdays.
 - A weekday on which no site got a size, though one that gets it had room, loses nothing of that
   size. Nor does a site that never got the size, though it had room on a weekday when others did.
-  That row shows a plain 0 even if the site always filled, and the site's total is still a bound.
+  But a size that always filled is a lower bound even then.
 - Among sites with the same weekly loss, those that had a full day come first, then those with more
   deposits a week, and then they go by name.

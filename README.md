@@ -86,8 +86,8 @@ given. Reading the files and printing are outside them.
 - A size with no full days has lost nothing. One whose days were all full gets only its deposits, as
   a lower bound. A site's total is a lower bound exactly when one of its sizes is.
 - A size or a site is marked as always filled exactly when its history meets the rule above, with
-  its own delivery weekdays. Such a site's loss is a lower bound of 0, whatever the other sites
-  show, and so is that of such a size if it took a parcel in the period.
+  its own delivery weekdays. The loss of such a size or site is a lower bound of 0, whatever the
+  other sites show.
 - The ranking keeps each site once. Those that always filled come first, and the rest follow in
   order of weekly loss. That's the sum of a site's losses, times 7, over its days, to the nearest
   hundredth.

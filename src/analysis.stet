@@ -27,10 +27,7 @@ pub spec fn SiteEstimate.is_true_of(self, site: Site, calendar: [Day]) -> Bool {
   @name == site.name
     and @days == facts.days_of(site, calendar).size
     and has_each_size_once
-    and (every part in @sizes { part.is_true_of(site, calendar) })
-    and if @sizes.all(part => part.always_filled) {
-      @sizes.any(part => part.estimate.is_lower_bound)
-    }
+    and every part in @sizes { part.is_true_of(site, calendar) }
 }
 
 // This gives the loss only where a size never filled or always did. The fit's answer is tested.
@@ -106,10 +103,6 @@ fn estimate_site(site: Site, rates: [Rates], calendar: [Day]) -> SiteEstimate {
     }
   }
 
-  proof if sizes.size > 0 and sizes.all(part => part.always_filled) {
-    some_size_is_a_bound(sizes, site, calendar)
-  }
-
   SiteEstimate { name: site.name, days: served.size, sizes }
 }
 
@@ -134,11 +127,13 @@ fn estimate_size(
     prove estimate.say_nothing_of(rates, observed)
   }
 
-  SizeEstimate {
-    size,
-    estimate: estimate.estimate(observed, rates),
-    always_filled: days.always_filled(observed, deliveries),
-  }
+  always_filled = days.always_filled(observed, deliveries)
+  prove always_filled == facts.always_filled(site, size, calendar)
+  var found = estimate.estimate(observed, rates)
+
+  // The fit takes room on a weekday without deliveries for a sign that nobody wants this size.
+  if always_filled { found.is_lower_bound = true }
+  SizeEstimate { size, estimate: found, always_filled }
 }
 
 fn has_size(site: Site, size: Size) -> Bool {
@@ -168,28 +163,4 @@ fn observe(site: Site, size: Size, calendar: [Day]) -> List<Observation> {
 
   unavailable = occupancy.unavailable_spans(site.compartments, size)
   days.observe(days_in_service(site, calendar), site.deposits[size], unavailable)
-}
-
-// Either some size took a parcel, or all seven weekdays count and every day was full.
-proof fn some_size_is_a_bound(sizes: [SizeEstimate], site: Site, calendar: [Day]) {
-  require are_consecutive(calendar), sizes.size > 0
-  require every part in sizes { part.always_filled and part.is_true_of(site, calendar) }
-  require every size in 0..site.deposits.size {
-    facts.has_size(site, size) == any part in sizes { part.size == size }
-  }
-
-  claim sizes.any(part => part.estimate.is_lower_bound)
-
-  served = facts.days_of(site, calendar)
-
-  if site.deposits.find_where(times => times.any(moment => is_during(calendar, moment)))
-      is some(size) {
-    prove facts.has_size(site, size)
-
-    // That size was full when the parcel came, and has no rate for the day.
-    prove any part in sizes { part.size == size and part.estimate.is_lower_bound }
-  } else {
-    prove every day in served { not days.has_deposit(day, site.deposits) }
-    prove sizes[0].estimate.is_lower_bound
-  }
 }
