@@ -415,6 +415,19 @@ test "seven days after the log's last event get a warning, and six get none" wit
   })
 }
 
+fn gap_warning(before: Str, after: Str) -> Text {
+  "locker-demand: warning: no site has an event between {before} and {after}, "
+    + "and those days count (see --from and --to)\n"
+}
+
+test "a long silence doesn't hide a shorter one" with scenarios {
+  with_tool(() => {
+    write_columns([Column { ..library, deposits: "3 0 0 0 0 0 0 0 0 0 2 1 0 0 0 0 0 0 0 3" }])
+    expect run_command("doors log").stderr
+      == gap_warning("2026-03-02", "2026-03-12") + gap_warning("2026-03-13", "2026-03-21")
+  })
+}
+
 test "the end of the log goes by the local date" with scenarios {
   with_tool(() => {
     command = "doors log --zone Pacific/Auckland"
