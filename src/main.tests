@@ -639,7 +639,7 @@ test "there's a warning exactly when a silent week counts" (
     log.add("{date_of(day)} 00:00,site{number % 2},{number},deposit\n")
   }
 
-  var silent_days = 0, longest = 6, gap_warning = "", last_event: Int? = none
+  var silent_days = 0, gap_warnings = "", last_event: Int? = none
   for day in 0..=first + length {
     if event_days.any(event_day => event_day == day) {
       last_event = day
@@ -649,10 +649,8 @@ test "there's a warning exactly when a silent week counts" (
     }
 
     next_event = event_days.filter(later => later > day).min()
-    if silent_days > longest and last_event is some(before) and next_event is some(after) {
-      longest = silent_days
-      gap_warning = "locker-demand: warning: no site has an event between {date_of(before)} and "
-        + "{date_of(after)}, and those days count (see --from and --to)\n"
+    if silent_days == 7 and last_event is some(before) and next_event is some(after) {
+      gap_warnings.add(gap_warning("{date_of(before)}", "{date_of(after)}"))
     }
   }
 
@@ -664,7 +662,7 @@ test "there's a warning exactly when a silent week counts" (
     is_past_end = silent_days >= 7 and last_event == end
     expect outcome.exit_code == 0
     expect outcome.stderr
-      == gap_warning + if is_past_end { end_warning("{date_of(end)}") } else { "" }
+      == gap_warnings + if is_past_end { end_warning("{date_of(end)}") } else { "" }
   })
 }
 

@@ -64,12 +64,22 @@ spec fn Period.is_longest_gap(self, dates: [Date], gap: Period) -> Bool {
 // Each of these holds the dates of the events beside it.
 pub type Silence = between(Period) | after_log(Date)
 
+spec fn Silence.has_week(self, start: Int) -> Bool {
+  match self {
+    :between(gap) => gap.first.day_number() < start and start + 6 < gap.last.day_number()
+    :after_log(end) => end.day_number() < start
+  }
+}
+
 // Returns the silences that the planner should be warned of.
 pub fn Period.suspect_silences(self, dates: [Date]) -> List<Silence> {
   proved require are_in_order(dates)
 
+  // No silent week is left out of the warnings.
   claim every start: Int {
-    if @counts_silent_week(dates, start) { result.size > 0 }
+    if @counts_silent_week(dates, start) {
+      any silence in result { silence.has_week(start) }
+    }
   }
 
   // Each kind of warning is given once if it's due, whatever the other does, and otherwise never.
