@@ -1,9 +1,7 @@
 # Notes
 
 ## Open questions about the spec
-- Should each silent week inside the log get a warning of its own? Rule 8 could be read that way.
-  Today there's one warning, for the longest gap, so a planner learns of a second only after leaving
-  out the first.
+None.
 
 ## Rules that must always hold
 1. A log that puts two parcels in one compartment is rejected, and a consistent log never is.
@@ -39,8 +37,7 @@
   repeated time belongs to the new day. A date that they skip isn't one of a site's days.
 - A site's days run from its first event to the end of the period, and all its compartments count
   for all of them. A site with no events by then has no days, and gets only a lower bound of 0.
-- Of equally long silences between events, the warning names the first. The silence after the log's
-  last event gets a warning of its own.
+- The warnings about silences come in order of date.
 - A site has a row for each size that it has compartments of, or received parcels of.
 - A size gets a lower bound if it was full on every day of some weekday, and no site with room links
   that weekday to its others. The bound then includes the estimate for the other weekdays.

@@ -42,9 +42,9 @@ Both files are CSV with a header. Rows may be in any order, and other columns ar
 | `--from 2026-03-09`, `--to 2026-03-15` | The days to analyze. The default is the whole log. Use them to leave out a partial first or last day. |
 | `--csv` | Print CSV, with a row for each site and size. |
 
-Days with no event at any site still count, so seven or more in a row get a warning on standard
-error, whether they're inside the log or after its last event. Of several such gaps inside the log,
-it names the longest. Days before the log's first event count for no site, and get none.
+Days with no event at any site still count, so each run of seven or more gets a warning on standard
+error, whether it's inside the log or after its last event. Days before the log's first event count
+for no site, and get none.
 
 It exits with 1 if a file is rejected, 2 for a bad option or an unreadable file, and 3 if the
 output couldn't be written. A year at 1,000 sites (13 million events) takes about 5 seconds.
@@ -91,9 +91,8 @@ given. Reading the files and printing are outside them.
 - The ranking keeps each site once. Those that always filled come first, and the rest follow in
   order of weekly loss. That's the sum of a site's losses, times 7, over its days, to the nearest
   hundredth.
-- Given the dates that have events, a silence inside the log is found exactly when seven days in a
-  row there count and have none, and so is one after its end. The first names the events around the
-  longest such gap, and the second names the last event. Shorter gaps aren't named.
+- Given the dates that have events, each run of seven or more days that count and have none is
+  found once, with the dates of the events beside it. No shorter run is.
 
 ## What's checked at run time
 That the fit settles, and that its losses are finite and not negative. If one of these checks

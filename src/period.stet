@@ -38,27 +38,16 @@ spec fn Period.counts_silent_week(self, dates: [Date], start: Int) -> Bool {
     and every date in dates { not (start <= date.day_number() <= start + 6) }
 }
 
-// Says whether such a week comes before the log's last event, or after it.
-spec fn Period.has_silent_week(self, dates: [Date], is_after_log: Bool) -> Bool {
-  any start: Int {
-    @counts_silent_week(dates, start)
-      and is_after_log == (start > dates[dates.size - 1].day_number())
-  }
-}
-
 // Counts the period's days that are strictly between two dates.
 spec fn Period.days_between(self, before: Date, after: Date) -> Int {
   min(after.day_number() - 1, @last.day_number())
     - max(before.day_number(), @first.day_number() - 1)
 }
 
-// Says that `gap` runs from one event to the next, with a week or more that counts between them,
-// and that no other gap has more.
-spec fn Period.is_longest_gap(self, dates: [Date], gap: Period) -> Bool {
-  length = @days_between(gap.first, gap.last)
-  length >= 7
-    and (any i in 1..dates.size { gap.first == dates[i - 1] and gap.last == dates[i] })
-    and every i in 1..dates.size { @days_between(dates[i - 1], dates[i]) <= length }
+// Says that `gap` runs from one event to the next, with a week or more that counts between them.
+spec fn Period.is_long_gap(self, dates: [Date], gap: Period) -> Bool {
+  @days_between(gap.first, gap.last) >= 7
+    and any i in 1..dates.size { gap.first == dates[i - 1] and gap.last == dates[i] }
 }
 
 // Each of these holds the dates of the events beside it.
@@ -68,6 +57,13 @@ spec fn Silence.has_week(self, start: Int) -> Bool {
   match self {
     :between(gap) => gap.first.day_number() < start and start + 6 < gap.last.day_number()
     :after_log(end) => end.day_number() < start
+  }
+}
+
+spec fn Silence.begins_after(self) -> Int {
+  match self {
+    :between(gap) => gap.first.day_number()
+    :after_log(end) => end.day_number()
   }
 }
 
@@ -82,24 +78,46 @@ pub fn Period.suspect_silences(self, dates: [Date]) -> List<Silence> {
     }
   }
 
-  // Each kind of warning is given once if it's due, whatever the other does, and otherwise never.
-  claim result.count(silence => silence is :between(_)) == Int(@has_silent_week(dates, false))
-  claim result.count(silence => silence is :after_log(_)) == Int(@has_silent_week(dates, true))
+  // Each warning is due, and names the events beside its silence.
   claim every silence in result {
     match silence {
-      :between(gap) => @is_longest_gap(dates, gap)
-      :after_log(end) => dates.last() == end
+      :between(gap) => @is_long_gap(dates, gap)
+      :after_log(end) => dates.last() == end and any start: Int {
+        @counts_silent_week(dates, start) and end.day_number() < start
+      }
     }
   }
 
+  // They come in order, so none is given twice.
+  claim every i in 1..result.size { result[i - 1].begins_after() < result[i].begins_after() }
+
   proof order_is_by_day_number(dates)
-  prove if dates.last() is some(end) and @days_after(end) >= 7 {
-    @counts_silent_week(dates, max(end.day_number() + 1, @first.day_number()))
+  var found = List<Silence>()
+  for index in 1..dates.size {
+    invariant every start: Int {
+      if @counts_silent_week(dates, start) and start <= dates[index - 1].day_number() {
+        any silence in found { silence.has_week(start) }
+      }
+    }
+
+    invariant every silence in found {
+      silence is :between(gap)
+        and @is_long_gap(dates, gap)
+        and gap.first.day_number() < dates[index - 1].day_number()
+    }
+
+    invariant every i in 1..found.size { found[i - 1].begins_after() < found[i].begins_after() }
+
+    (before, after) = (dates[index - 1], dates[index])
+    first_silent = max(before.day_number() + 1, @first.day_number())
+    last_silent = min(after.day_number() - 1, @last.day_number())
+    if last_silent - first_silent + 1 >= suspect_gap_days {
+      found.push(:between(Period { first: before, last: after }))
+    }
   }
 
-  var found = List<Silence>()
-  if @suspect_gap(dates) is some(gap) { found.push(:between(gap)) }
   if dates.last() is some(end) and @days_after(end) >= suspect_gap_days {
+    prove @counts_silent_week(dates, max(end.day_number() + 1, @first.day_number()))
     found.push(:after_log(end))
   }
 
@@ -109,43 +127,6 @@ pub fn Period.suspect_silences(self, dates: [Date]) -> List<Silence> {
 // Counts the period's days that come after `date`.
 fn Period.days_after(self, date: Date) -> Int {
   max(@last.day_number() - max(date.day_number(), @first.day_number() - 1), 0)
-}
-
-// Returns the dates on either side of the period's longest silence between events, if it's suspect.
-fn Period.suspect_gap(self, dates: [Date]) -> Period? {
-  proved require are_in_order(dates)
-  claim (result is not none) == @has_silent_week(dates, false)
-  claim if result is some(gap) { @is_longest_gap(dates, gap) }
-
-  proof order_is_by_day_number(dates)
-  var longest: Period? = none, longest_days = suspect_gap_days - 1
-  for index in 1..dates.size {
-    // Until a gap is found, any silent week is still ahead.
-    invariant if longest is none {
-      longest_days == suspect_gap_days - 1 and every start: Int {
-        if @counts_silent_week(dates, start) { dates[index - 1].day_number() < start }
-      }
-    }
-
-    invariant every i in 1..index { @days_between(dates[i - 1], dates[i]) <= longest_days }
-    invariant if longest is some(gap) {
-      longest_days == @days_between(gap.first, gap.last)
-        and longest_days >= 7
-        and (any i in 1..dates.size { gap.first == dates[i - 1] and gap.last == dates[i] })
-        and @has_silent_week(dates, false)
-    }
-
-    (before, after) = (dates[index - 1], dates[index])
-    first_silent = max(before.day_number() + 1, @first.day_number())
-    last_silent = min(after.day_number() - 1, @last.day_number())
-    if last_silent - first_silent + 1 > longest_days {
-      prove @counts_silent_week(dates, first_silent)
-      longest = Period { first: before, last: after }
-      longest_days = last_silent - first_silent + 1
-    }
-  }
-
-  longest
 }
 
 proof fn order_is_by_day_number(dates: [Date]) {

@@ -12,10 +12,11 @@ test "the period is the log's, unless an end is given" {
 
 test "a silent week inside the period is suspect" {
   dates = [march(1), march(8), march(16), march(31)]
-  expect between(1, 8).suspect_gap(dates) is none
-  expect between(1, 20).suspect_gap(dates) == between(8, 16)
-  expect between(1, 31).suspect_gap(dates) == between(16, 31)
-  expect between(25, 31).suspect_gap(dates) is none
+  expect between(1, 8).suspect_silences(dates) == []
+  expect between(1, 20).suspect_silences(dates) == [:between(between(8, 16))]
+  expect between(1, 31).suspect_silences(dates)
+    == [:between(between(8, 16)), :between(between(16, 31))]
+  expect between(25, 31).suspect_silences(dates) == []
 }
 
 test "only the period's own days after the log's end make a silence" {
