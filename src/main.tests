@@ -114,6 +114,16 @@ test "a spreadsheet's export reads the same" with scenarios {
   })
 }
 
+test "sizes ignore case in any alphabet" with scenarios {
+  with_tool(() => {
+    write_file("doors", compartments.replace("2,L", "2,ÉNORME"))
+    expect run_command("doors log --sizes S,M,énorme --csv").stdout
+      .contains("2,Station,énorme,8,1,1,")
+    expect run_command("doors log --sizes S,M,énorme,ÉNORME")
+      == refusal(2, "--sizes needs different names, with commas between them")
+  })
+}
+
 test "the zone decides where days end" with scenarios {
   with_tool(() => {
     expect run_command("doors log --zone Pacific/Auckland").stdout
