@@ -7,6 +7,7 @@ import io
 import system
 import time
 import tzdata
+import unicode
 import ./days
 import ./period { Period, Silence }
 import ./ranking
@@ -38,7 +39,7 @@ type Failure = rejected(Text) | cannot_start(Text) | write_failed(Text)
 
 fn parse_sizes(list: Str) -> List<Text> {
   names: List<Text> = list.split(',').map(name => copy name.trim())
-  if names.has("") or Set.of(names.map(name => name.lower_ascii())).size < names.size {
+  if names.has("") or Set.of(names.map(name => unicode.fold_simple(name))).size < names.size {
     fail Failure.cannot_start("--sizes needs different names, with commas between them")
   }
 

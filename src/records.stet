@@ -1,6 +1,7 @@
 // Checks the rows of the planner's two files, and gathers them into sites.
 import csv
 import time
+import unicode
 import zone
 import ./days
 import ./occupancy { Compartment }
@@ -160,7 +161,7 @@ fn CompartmentLog.rebuild(edit self, site: Str, label: Str) -> Compartment {
 }
 
 fn Records.size_named(self, name: Str, line: Int) -> Size {
-  @size_names.find_where(known => known.equals_no_case_ascii(name)) else fail Rejection {
+  @size_names.find_where(known => unicode.equals_no_case(known, name)) else fail Rejection {
     line,
     message: "the size \"{name}\" isn't one of {@size_names.join(",")} (see --sizes)",
   }
