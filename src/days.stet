@@ -52,11 +52,17 @@ pub fn calendar(first: time.Date, last: time.Date, local: zone.Zone) -> List<Day
     }
   }
 
+  // They go no further than those dates do.
+  claim if result.last() is some(day) {
+    any date in first.through(last) { day.span.to == end_of_day(date, local) }
+  }
+
   var found = List<Day>(), from = local.start_of_day(first)
   dates = first.through(last)
   for at, date in dates {
     invariant from == (found.last()?.span.to else local.start_of_day(first))
     invariant every done in 0..at { end_of_day(dates[done], local) <= from }
+    invariant found.is_empty() or any done in 0..at { end_of_day(dates[done], local) == from }
 
     to = end_of_day(date, local)
     if to <= from { continue }

@@ -23,6 +23,12 @@ pub fn Period.choose(dates: [Date], from: Date?, to: Date?) -> Period? {
       == ((from else date) <= date <= (to else date))
   }
 
+  // Only they can add days beyond the log.
+  claim if result is some(chosen) {
+    (if from is some(date) { chosen.first == date } else { dates.has(chosen.first) })
+      and if to is some(date) { chosen.last == date } else { dates.has(chosen.last) }
+  }
+
   first = from else try dates.first()
   last = to else try dates.last()
   if first <= last { Period { first, last } } else { none }

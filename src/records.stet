@@ -141,6 +141,17 @@ pub fn Records.into_sites(take self) -> List<Site> {
 
 // Uses up the events, to free their memory.
 fn CompartmentLog.rebuild(edit self, site: Str, label: Str) -> Compartment {
+  // The compartment keeps its size, and none of its events is dropped.
+  claim if succeeds {
+    result.size == old @size
+      and (every event in old @deposits {
+        any stay in result.stays { stay.from == event.time }
+      })
+      and every event in old @pickups {
+        any stay in result.stays { stay.to == event.time }
+      }
+  }
+
   var deposits = replace(edit @deposits, []), pickups = replace(edit @pickups, [])
   deposits.sort_by(event => event.time)
   pickups.sort_by(event => event.time)

@@ -51,6 +51,20 @@ pub fn pair(deposits: [Event], pickups: [Event]) -> List<Span> {
     pickups.size <= result.size and every i, pickup in pickups { result[i].to == pickup.time }
   }
 
+  // A parcel is there from before the log only if the events can't be explained without it.
+  claim if succeeds {
+    if take_turns(deposits, pickups, 0) {
+      result.size == deposits.size
+    } else {
+      result.size == deposits.size + 1 and result[0].from == long_ago
+    }
+  }
+
+  // A parcel that's never picked up stays for good.
+  claim if succeeds {
+    every i in pickups.size..result.size { result[i].to == far_ahead }
+  }
+
   // No parcel arrives until all the earlier ones have left.
   claim if succeeds { are_in_turn(result) }
 
