@@ -122,6 +122,8 @@ fn estimate_size(
   claim result.size == size and result.is_true_of(site, calendar)
 
   observed = observe(site, size, calendar)
+
+  // A size that always filled has no rate above 0, so nothing is counted as lost.
   proof if facts.always_filled(site, size, calendar) {
     facts.room_was_no_use(observed, site, size, calendar)
     prove estimate.say_nothing_of(rates, observed)

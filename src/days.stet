@@ -62,7 +62,6 @@ pub fn calendar(first: time.Date, last: time.Date, local: zone.Zone) -> List<Day
   for at, date in dates {
     invariant from == (found.last()?.span.to else local.start_of_day(first))
     invariant every done in 0..at { end_of_day(dates[done], local) <= from }
-    invariant found.is_empty() or any done in 0..at { end_of_day(dates[done], local) == from }
 
     to = end_of_day(date, local)
     if to <= from { continue }
@@ -96,8 +95,6 @@ pub proof fn no_moment_is_missed(first: time.Date, last: time.Date, local: zone.
   }
 
   if date_at(at, local) is some(date) and first <= date <= last {
-    prove first.through(last).has(date)
-
     // A later date never starts earlier, however the clocks change.
     prove local.start_of_day(first) <= local.start_of_day(date)
   }

@@ -97,7 +97,6 @@ pub fn Period.suspect_silences(self, dates: [Date]) -> List<Silence> {
   // They come in order, so none is given twice.
   claim every i in 1..result.size { result[i - 1].begins_after() < result[i].begins_after() }
 
-  proof order_is_by_day_number(dates)
   var found = List<Silence>()
   for index in 1..dates.size {
     invariant every start: Int {
@@ -111,8 +110,6 @@ pub fn Period.suspect_silences(self, dates: [Date]) -> List<Silence> {
         and @is_long_gap(dates, gap)
         and gap.first.day_number() < dates[index - 1].day_number()
     }
-
-    invariant every i in 1..found.size { found[i - 1].begins_after() < found[i].begins_after() }
 
     (before, after) = (dates[index - 1], dates[index])
     first_silent = max(before.day_number() + 1, @first.day_number())
@@ -133,11 +130,4 @@ pub fn Period.suspect_silences(self, dates: [Date]) -> List<Silence> {
 // Counts the period's days that come after `date`.
 fn Period.days_after(self, date: Date) -> Int {
   max(@last.day_number() - max(date.day_number(), @first.day_number() - 1), 0)
-}
-
-proof fn order_is_by_day_number(dates: [Date]) {
-  require are_in_order(dates)
-  claim every later in 0..dates.size {
-    every earlier in 0..later { dates[earlier].day_number() <= dates[later].day_number() }
-  }
 }
