@@ -1,7 +1,24 @@
 # Notes
 
 ## Open questions about the spec
-None.
+The first three can send a busy site to the bottom of the ranking, with no warning. The figures are
+from a simulated quarter at two sites of ten doors.
+1. **Should one stray deposit make a delivery weekday?** Today it does. A site that filled on all 78
+   days from Monday to Saturday, and took one parcel on one Sunday, ranks last with ">= 0.00". The
+   alternative is to ask for more deposits than that, or to rank such a site with those that always
+   filled.
+2. **Is a compartment with no events out of service?** Today it's empty, so its size and all smaller
+   ones never fill. Listing one dead large door took a site's loss from 65 to 0. The alternative is
+   to warn of it, or to leave it out. A door that breaks or is added partway has the same effect.
+3. **Should a site's days end at its last event?** Today they go on, as days with no demand. A site
+   whose log stopped halfway fell from 5.51 lost a week to 0.70. The alternative is to end its days
+   there, or to warn of a silent week at a single site.
+4. **Should a very long period be refused?** Today it gets its warning at once, and then every day is
+   worked through. One event dated 9999-12-31 costs about three minutes at 100 sites, for a useless
+   report. The alternative is a limit, such as 50 years.
+5. **Should a local time that the clocks show twice be read whichever way fits?** Today it's read as
+   the first, so a deposit at 02:50 and its pickup 20 minutes later, at 02:10, can get a true log
+   rejected, despite rule 1.
 
 ## Rules that must always hold
 1. A log that puts two parcels in one compartment is rejected, and a consistent log never is.
@@ -26,9 +43,11 @@ None.
 - A compartment whose first event is a pickup held a parcel from before the log. One with no events
   is taken to be empty throughout. Any other pickup from an empty compartment is rejected.
 - Events at the same instant are taken in whichever order is possible, and being full for no time
-  at all doesn't count.
+  at all doesn't count. If all of a compartment's events are such pairs, it was empty between them.
 - An unlisted compartment or size, a compartment that's listed twice, a parcel that's larger than
   its compartment, a date without a time, and a log with no events are rejected.
+- The names of columns have to match exactly, so `Parcel_Size` is ignored. A header that has a name
+  twice is rejected, even if that column isn't used.
 - The whole log is checked, and fills compartments, whatever `--from` and `--to` say.
 - Sizes and event names ignore case. The names of sites and compartments don't.
 - A local time that the clocks show twice is read as the first, so a log that has events in that

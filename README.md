@@ -57,7 +57,12 @@ meaning "at least this many". The loss is the expected demand beyond the deposit
 
 **Losses can be overstated.** In a simulation with one size and no pickups during deliveries, the
 total was within 1% of the truth. With three sizes that overflowed, and pickups during deliveries,
-it was about 50% too high, though the sites came out in the right order.
+it was about 50% too high, though the sites came out in the right order. In another such simulation
+it was 75% too high.
+
+**They can be understated too, with no warning.** A compartment that's listed but out of service
+counts as free, and a site that has closed or stopped reporting counts as having no demand. Leave
+such compartments out of the file, and such days out of the period.
 
 ## How it ranks
 Sites that *always filled* come first, and the rest follow by their weekly loss.
@@ -69,19 +74,22 @@ worst size is the smallest that always filled, or else the one that lost the mos
 
 The log can't tell a weekday without deliveries from one that happened to be quiet. So a log of only
 a week or so can mark a quiet site, and one holiday with room on a delivery weekday takes the mark
-away.
+away. So does one stray deposit on another weekday, and the site may then rank last, so look at every
+site that has a `>=`.
 
 ## What's proved
 The proofs start from each site's deposits and pickups, and end at the figures that the report is
 given. Reading the files and printing are outside them.
 
 - A compartment's history is accepted exactly when its deposits and pickups can take turns, so no
-  compartment ever holds two parcels.
+  compartment ever holds two parcels. It's full from each deposit to that parcel's pickup, or for
+  good if there's none, and from before the log only if its events need that.
 - A size is unavailable at exactly the times when every compartment of that size or larger is full,
   and a site's full days are exactly those of its days that have such a time.
-- The days follow one another with no gap or overlap. Each deposit during them is counted on exactly
-  one, even at a site that opened late. For the years 1 to 9998, a time whose date is in the period
-  is on one of those days. That each day has the right midnights and weekday is only tested.
+- The period is the log's, apart from `--from` and `--to`. Its days follow one another with no gap or
+  overlap, and stop at its end. Each deposit during them is counted on exactly one, even at a site
+  that opened late. For the years 1 to 9998, a time whose date is in the period is on one of those
+  days. That each day has the right midnights and weekday is only tested.
 - Estimated demand is the deposits counted plus the loss, and so is never below them.
 - A size with no full days has lost nothing. One whose days were all full gets only its deposits, as
   a lower bound. A site's total is a lower bound exactly when one of its sizes is.
