@@ -397,6 +397,88 @@ test "sites that always filled go by their deposits, whatever their weekdays" wi
   })
 }
 
+const quiet_library = Column { ..library, deposits: "3 2 1 2 1 2 0 2 2 1 2 2 1" }
+const sunday_station = Column { ..station, deposits: "2 2 2 2 2 2 1 2 2 2 2 2 2" }
+
+test "one Sunday parcel doesn't send a full site below one that hardly fills" with scenarios {
+  with_tool(() => {
+    write_columns([sunday_station, quiet_library])
+    expect run_command("doors log") == CommandResult {
+      stdout: """
+        2026-03-02 to 2026-03-14 (UTC)
+
+        Sites ranked for extra columns of doors
+        Rank  Site     Days  Seen     Lost  Lost a week  Worst size
+           1  Station    13    25  >= 0.00      >= 0.00  all (too full to estimate)
+           2  Library    13    21     1.23         0.66  M
+
+        Demand by size
+        Site     Size  Full days  Seen     Lost    Demand
+        Station  M         12/13    25  >= 0.00  >= 25.00
+        Library  M          1/13    21     1.23     22.23
+
+        {lower_bound_note}
+
+        """,
+    }
+  })
+}
+
+test "sites that are too full to estimate follow those that always filled" with scenarios {
+  with_tool(() => {
+    kiosk = Column { site: "Kiosk", size: "M", doors: 1, deposits: "1 1 1 1 1 1 0 1 1 1 1 1 1" }
+    write_columns([
+      sunday_station,
+      quiet_library,
+      kiosk,
+      Column { site: "Mall", size: "M", doors: 3, deposits: "3 3 3 3 3 3 0 3 3 3 3 3 3 2" },
+      Column { ..kiosk, site: "Mall", size: "S" },
+      Column { ..kiosk, site: "Annex", deposits: "" },
+    ])
+    expect run_command("doors log --csv") == CommandResult {
+      stdout: """
+        rank,site,size,days,full_days,seen,lost,demand,kind
+        1,Kiosk,M,14,12,12,0.00,12.00,lower_bound
+        2,Mall,S,14,12,12,0.00,12.00,lower_bound
+        2,Mall,M,14,12,38,0.00,38.00,lower_bound
+        3,Station,M,14,12,25,0.00,25.00,lower_bound
+        4,Library,M,14,1,21,1.23,22.23,estimate
+        5,Annex,M,0,0,0,0.00,0.00,lower_bound
+
+        """,
+    }
+  })
+}
+
+test "a site with an estimate for one size ranks by its weekly loss" with scenarios {
+  with_tool(() => {
+    write_columns([
+      Column { ..station, size: "S", deposits: "1 1 1 1 1 1 0 1 1 1 1 1 1" },
+      Column { ..station, size: "L", doors: 1, deposits: "1 1 1 1 1 1 1 1 1 1 1 1 1 1" },
+      quiet_library,
+    ])
+    expect run_command("doors log") == CommandResult {
+      stdout: """
+        2026-03-02 to 2026-03-15 (UTC)
+
+        Sites ranked for extra columns of doors
+        Rank  Site     Days  Seen     Lost  Lost a week  Worst size
+           1  Library    14    21     1.23         0.62  M
+           2  Station    14    26  >= 0.00      >= 0.00  L
+
+        Demand by size
+        Site     Size  Full days  Seen     Lost    Demand
+        Library  M          1/14    21     1.23     22.23
+        Station  S          0/14    12     0.00     12.00
+        Station  L         14/14    14  >= 0.00  >= 14.00
+
+        {lower_bound_note}
+
+        """,
+    }
+  })
+}
+
 fn end_warning(last_event: Str) -> Text {
   "locker-demand: warning: the log's last event is on {last_event}, "
     + "and the period's days after it count (see --to)\n"
