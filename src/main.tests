@@ -892,3 +892,12 @@ test "every site has the rank and the line that its sizes add up to" (seed: u16)
     }
   })
 }
+
+test "no site with an estimate ranks above one that has days and only bounds" (seed: u16)
+    with scenarios {
+  with_report(Network.draw(each(Clocks.all), seed), seed, (_, rows) => {
+    estimated = rows.filter(row => row[8] == "estimate").map(row => row[1])
+    first = rows.find_where(row => estimated.has(row[1])) else return
+    expect rows[first..].all(row => estimated.has(row[1]) or row[3] == "0")
+  })
+}

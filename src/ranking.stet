@@ -68,6 +68,7 @@ pub fn rank_sites(sites: [Site], size_count: Size, calendar: [Day]) -> List<Stan
   }
 
   claim is_ranked(result)
+  claim no_unknown_loss_sinks(result)
 
   rank(analysis.analyze(sites, size_count, calendar).map(site => Standing.of(site)))
 }
@@ -95,6 +96,22 @@ pub proof fn overload_is_never_hidden(
   }
 }
 
+// Says that the site was in service, but none of its sizes has an estimate.
+spec fn Standing.has_unknown_loss(self) -> Bool {
+  @site.days > 0 and every part in @site.sizes { part.estimate.is_lower_bound }
+}
+
+// An unknown loss may be the largest of all, so it's never ranked as if it were a small one.
+pub spec fn no_unknown_loss_sinks(standings: [Standing]) -> Bool {
+  every later in 0..standings.size {
+    every earlier in 0..later {
+      if standings[later].has_unknown_loss() {
+        standings[earlier].has_unknown_loss() or standings[earlier].always_filled
+      }
+    }
+  }
+}
+
 pub spec fn is_ranked(standings: [Standing]) -> Bool {
   every later in 0..standings.size {
     every earlier in 0..later {
@@ -108,6 +125,7 @@ pub spec fn is_ranked(standings: [Standing]) -> Bool {
 fn rank(take standings: List<Standing>) -> List<Standing> {
   claim is_permutation(result, old standings)
   claim is_ranked(result)
+  claim no_unknown_loss_sinks(result)
 
   standings.sort_by(
     standing => (
