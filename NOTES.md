@@ -1,22 +1,18 @@
 # Notes
 
 ## Open questions about the spec
-The first three can send a busy site to the bottom of the ranking, with no warning. The figures are
+The first two can send a busy site to the bottom of the ranking, with no warning. The figures are
 from a simulated quarter at two sites of ten doors.
-1. **Should one stray deposit make a delivery weekday?** Today it does. A site that filled on all 78
-   days from Monday to Saturday, and took one parcel on one Sunday, ranks last with ">= 0.00". The
-   alternative is to ask for more deposits than that, or to rank such a site with those that always
-   filled.
-2. **Is a compartment with no events out of service?** Today it's empty, so its size and all smaller
+1. **Is a compartment with no events out of service?** Today it's empty, so its size and all smaller
    ones never fill. Listing one dead large door took a site's loss from 65 to 0. The alternative is
    to warn of it, or to leave it out. A door that breaks or is added partway has the same effect.
-3. **Should a site's days end at its last event?** Today they go on, as days with no demand. A site
+2. **Should a site's days end at its last event?** Today they go on, as days with no demand. A site
    whose log stopped halfway fell from 5.51 lost a week to 0.70. The alternative is to end its days
    there, or to warn of a silent week at a single site.
-4. **Should a very long period be refused?** Today it gets its warning at once, and then every day is
+3. **Should a very long period be refused?** Today it gets its warning at once, and then every day is
    worked through. One event dated 9999-12-31 costs about three minutes at 100 sites, for a useless
    report. The alternative is a limit, such as 50 years.
-5. **Should a local time that the clocks show twice be read whichever way fits?** Today it's read as
+4. **Should a local time that the clocks show twice be read whichever way fits?** Today it's read as
    the first, so a deposit at 02:50 and its pickup 20 minutes later, at 02:10, can get a true log
    rejected, despite rule 1.
 
@@ -28,17 +24,18 @@ from a simulated quarter at two sites of ten doors.
    never ranks below a site that didn't.
 5. A size that was never unavailable has lost nothing.
 6. The ranking lists every site once, and a site that loses more never comes after one that loses
-   less, apart from those that always filled.
+   less, apart from those that always filled or are too full to estimate.
 7. The order of the rows in the files doesn't change the answer.
 8. A week or more that's counted with no event at any site never passes without a warning.
 9. Each deposit in the period is counted on exactly one day.
+10. A site that's too full to estimate never ranks below a site that has an estimate, nor above one
+    that always filled.
 
 ## Other rules
 - Any full day means "at least this many", however long it was full.
 - Each size is fitted by itself, and the sites share their weekday effects. So a site that fills
   every Monday still gets an estimate, from how busy Mondays are elsewhere.
-- A site that always filled ranks first. One where only the larger sizes always filled ranks by its
-  lower bound.
+- A site with an estimate for some sizes, and a lower bound for others, ranks by their sum.
 - Demand goes by the parcel's size where the log gives it, and else by the compartment's.
 - A compartment whose first event is a pickup held a parcel from before the log. One with no events
   is taken to be empty throughout. Any other pickup from an empty compartment is rejected.

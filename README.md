@@ -65,17 +65,21 @@ counts as free, and a site that has closed or stopped reporting counts as having
 such compartments out of the file, and such days out of the period.
 
 ## How it ranks
-Sites that *always filled* come first, and the rest follow by their weekly loss.
+Sites that *always filled* come first, then those that are *too full to estimate*, and then the rest.
+Within each group they go by their weekly loss.
 
 A site's *delivery weekdays* are those on which it took at least one deposit, of any size, in the
 period. If it took none, all seven count. A size always filled if the site has days, and each of
-them that falls on a delivery weekday was a full day. A site always filled if all its sizes did. Its
-worst size is the smallest that always filled, or else the one that lost the most.
+them that falls on a delivery weekday was a full day. A site always filled if all its sizes did.
+
+A site is too full to estimate if it has days, didn't always fill, and every one of its sizes is a
+lower bound. Any other site's worst size is the smallest that always filled, or else the one that
+lost the most.
 
 The log can't tell a weekday without deliveries from one that happened to be quiet. So a log of only
 a week or so can mark a quiet site, and one holiday with room on a delivery weekday takes the mark
-away. So does one stray deposit on another weekday, and the site may then rank last, so look at every
-site that has a `>=`.
+away. So does one stray deposit on another weekday, and the site may then be too full to estimate. A
+site with an estimate for even one size ranks with the rest, so look at every site that has a `>=`.
 
 ## What's proved
 The proofs start from each site's deposits and pickups, and end at the figures that the report is
@@ -96,8 +100,9 @@ given. Reading the files and printing are outside them.
 - A size or a site is marked as always filled exactly when its history meets the rule above, with
   its own delivery weekdays. The loss of such a size or site is a lower bound of 0, whatever the
   other sites show.
-- The ranking keeps each site once. Those that always filled come first, and the rest follow in
-  order of weekly loss. That's the sum of a site's losses, times 7, over its days, to the nearest
+- The ranking keeps each site once. Those that always filled come first. Next come exactly those
+  others that have days and only lower bounds, and then the rest. These two groups are each in order
+  of weekly loss. That's the sum of a site's losses, times 7, over its days, to the nearest
   hundredth.
 - Given the dates that have events, each run of seven or more days that count and have none is
   found once, with the dates of the events beside it. No shorter run is.

@@ -713,7 +713,11 @@ test "a site is marked, bounded and first exactly when it filled on all its deli
       } else {
         is_past_marked = true
         expect not line.contains("always filled")
-        if filled.first() is some(smallest) { expect line.ends_with("  {smallest[2]}") }
+        if sizes.all(row => row[3] != "0" and row[8] == "lower_bound") {
+          expect line.ends_with("  all (too full to estimate)")
+        } else if filled.first() is some(smallest) {
+          expect line.ends_with("  {smallest[2]}")
+        }
       }
     }
   })
@@ -845,7 +849,7 @@ test "each loss matches a plain fit, to the last digit" (seed: u16) with scenari
 }
 
 // A site's line in the ranking, without its rank, and what decides its place.
-data Entry { site: Text, line: Text, order: (Bool, Int, Bool, Int) }
+data Entry { site: Text, line: Text, order: (Int, Int, Bool, Int) }
 
 // `sizes` is the site's rows of the CSV, which the last two tests check.
 fn expected_entry(drawn: Network, locker: network.Locker, sizes: [List<Text>]) -> Entry {
@@ -860,21 +864,25 @@ fn expected_entry(drawn: Network, locker: network.Locker, sizes: [List<Text>]) -
     drawn.always_filled(locker, network.size_names.find(row[2]) else panic("that's a size"))
   })
 
+  has_only_bounds = days > 0 and sizes.all(row => row[8] == "lower_bound")
   worst: Text = if days == 0 {
     "no events"
   } else if always.size == sizes.size {
     "all (always filled)"
+  } else if has_only_bounds {
+    "all (too full to estimate)"
   } else if (always.first() else had_full_day.min_by(row => -hundredths(row[6]))) is some(row) {
     row[2]
   } else {
     "none"
   }
 
+  group = if always.size == sizes.size { 0 } else if has_only_bounds { 1 } else { 2 }
   mark = if sizes.any(row => row[8] == "lower_bound") { ">= " } else { "" }
   Entry {
     site: locker.name,
     line: "{locker.name} {days} {seen} {mark}{figure(lost)} {mark}{figure(weekly[0])} {worst}",
-    order: (always.size < sizes.size, -weekly[0], had_full_day.is_empty(), -weekly[1]),
+    order: (group, -weekly[0], had_full_day.is_empty(), -weekly[1]),
   }
 }
 

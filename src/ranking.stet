@@ -10,15 +10,22 @@ pub type Standing {
   pub readonly site: SiteEstimate,
   pub readonly total: Estimate,
   pub readonly always_filled: Bool,
+  pub readonly is_too_full: Bool,  // too full to estimate
   pub readonly lost_per_week: Parcels,
   pub readonly seen_per_week: Parcels,
 }
   claim @always_filled == @site.sizes.all(size => size.always_filled)
+  claim @is_too_full == (has_unknown_loss(@site) and not @always_filled)
   claim @total.seen == @site.sizes.sum(size => size.estimate.seen)
   claim @total.lost.units == @site.sizes.sum(size => size.estimate.lost.units)
   claim @total.is_lower_bound == @site.sizes.any(size => size.estimate.is_lower_bound)
   claim is_weekly(@lost_per_week.units, @total.lost.units, @site.days)
   claim is_weekly(@seen_per_week.units, 100 * @total.seen, @site.days)
+
+// Says that the site was in service, but none of its sizes has an estimate.
+spec fn has_unknown_loss(site: SiteEstimate) -> Bool {
+  site.days > 0 and every part in site.sizes { part.estimate.is_lower_bound }
+}
 
 // Says that `weekly` is a nearest whole number to seven days' share of `amount`.
 spec fn is_weekly(weekly: Int, amount: Int, days: Int) -> Bool {
@@ -29,8 +36,11 @@ pub fn Standing.of(take site: SiteEstimate) -> Standing {
   claim result.site == old site
 
   total = site.total()
+  always_filled = site.sizes.all(size => size.always_filled)
+  has_estimate = site.sizes.any(size => not size.estimate.is_lower_bound)
   Standing {
-    always_filled: site.sizes.all(size => size.always_filled),
+    always_filled,
+    is_too_full: site.days > 0 and not always_filled and not has_estimate,
     lost_per_week: per_week(total.lost, site.days),
     seen_per_week: per_week(estimate.whole(total.seen), site.days),
     total,
@@ -96,17 +106,12 @@ pub proof fn overload_is_never_hidden(
   }
 }
 
-// Says that the site was in service, but none of its sizes has an estimate.
-spec fn Standing.has_unknown_loss(self) -> Bool {
-  @site.days > 0 and every part in @site.sizes { part.estimate.is_lower_bound }
-}
-
 // An unknown loss may be the largest of all, so it's never ranked as if it were a small one.
 pub spec fn no_unknown_loss_sinks(standings: [Standing]) -> Bool {
   every later in 0..standings.size {
     every earlier in 0..later {
-      if standings[later].has_unknown_loss() {
-        standings[earlier].has_unknown_loss() or standings[earlier].always_filled
+      if has_unknown_loss(standings[later].site) {
+        has_unknown_loss(standings[earlier].site) or standings[earlier].always_filled
       }
     }
   }
@@ -114,12 +119,14 @@ pub spec fn no_unknown_loss_sinks(standings: [Standing]) -> Bool {
 
 pub spec fn is_ranked(standings: [Standing]) -> Bool {
   every later in 0..standings.size {
-    every earlier in 0..later {
-      standings[earlier].always_filled
-        or (not standings[later].always_filled
-          and standings[earlier].lost_per_week >= standings[later].lost_per_week)
-    }
+    every earlier in 0..later { standings[earlier].may_precede(standings[later]) }
   }
+}
+
+spec fn Standing.may_precede(self, later: Standing) -> Bool {
+  if @always_filled or later.always_filled { return @always_filled }
+  if @is_too_full != later.is_too_full { return @is_too_full }
+  @lost_per_week >= later.lost_per_week
 }
 
 fn rank(take standings: List<Standing>) -> List<Standing> {
@@ -130,6 +137,7 @@ fn rank(take standings: List<Standing>) -> List<Standing> {
   standings.sort_by(
     standing => (
       not standing.always_filled,
+      not standing.is_too_full,
       -standing.lost_per_week.units,
       standing.worst_size() is none,
       -standing.seen_per_week.units,

@@ -38,6 +38,7 @@ fn ranking_table(ranked: [Standing], size_names: [Text]) -> Text {
 fn advice(standing: Standing, size_names: [Text]) -> Text {
   if standing.site.days == 0 { return "no events" }
   if standing.always_filled { return "all (always filled)" }
+  if standing.is_too_full { return "all (too full to estimate)" }
   size = standing.worst_size() else return "none"
   size_names[size]
 }
