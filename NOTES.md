@@ -1,23 +1,11 @@
 # Notes
 
 ## Open questions about the spec
-The first two can send a busy site to the bottom of the ranking, with no warning. The figures are
-from a simulated quarter at two sites of ten doors.
-1. **Is a compartment with no events out of service?** Today it's empty, so its size and all smaller
-   ones never fill. Listing one dead large door took a site's loss from 65 to 0. The alternative is
-   to warn of it, or to leave it out. A door that breaks or is added partway has the same effect.
-2. **Should a site's days end at its last event?** Today they go on, as days with no demand. A site
-   whose log stopped halfway fell from 5.51 lost a week to 0.70. The alternative is to end its days
-   there, or to warn of a silent week at a single site.
-3. **Should a very long period be refused?** Today it gets its warning at once, and then every day is
-   worked through. One event dated 9999-12-31 costs about three minutes at 100 sites, for a useless
-   report. The alternative is a limit, such as 50 years.
-4. **Should a local time that the clocks show twice be read whichever way fits?** Today it's read as
-   the first, so a deposit at 02:50 and its pickup 20 minutes later, at 02:10, can get a true log
-   rejected, despite rule 1.
+None.
 
 ## Rules that must always hold
-1. A log that puts two parcels in one compartment is rejected, and a consistent log never is.
+1. A log that puts two parcels in one compartment is rejected, and a consistent log never is. This is
+   about times as they're read, so a local time that the clocks show twice is the first.
 2. A size counts as unavailable only when it and every larger size are full.
 3. Estimated demand is never below the deposits actually seen.
 4. A site that always filled, on every day of its delivery weekdays, gets only a lower bound, and
@@ -30,6 +18,10 @@ from a simulated quarter at two sites of ten doors.
 9. Each deposit in the period is counted on exactly one day.
 10. A site that's too full to estimate never ranks below a site that has an estimate, nor above one
     that always filled.
+11. A site that's silent on seven counted days in a row, while others have events on each, never
+    passes without a warning.
+12. Neither a warning nor the limit on the period changes a count, a loss or a lower bound mark of a
+    period that's accepted.
 
 ## Other rules
 - Any full day means "at least this many", however long it was full.
@@ -47,13 +39,19 @@ from a simulated quarter at two sites of ten doors.
   twice is rejected, even if that column isn't used.
 - The whole log is checked, and fills compartments, whatever `--from` and `--to` say.
 - Sizes and event names ignore case. The names of sites and compartments don't.
-- A local time that the clocks show twice is read as the first, so a log that has events in that
-  hour needs offsets. One that they skip is moved forward.
+- A local time that the clocks skip is moved forward.
 - A day begins when the clocks first show its date. If they then go back across midnight, the
   repeated time belongs to the new day. A date that they skip isn't one of a site's days.
 - A site's days run from its first event to the end of the period, and all its compartments count
   for all of them. A site with no events by then has no days, and gets only a lower bound of 0.
-- The warnings about silences come in order of date.
+- A period of more than 7,305 dates is refused, after the files are checked and before any warning.
+  A date that the clocks skip counts toward that.
+- A site's silence gets a warning if it holds seven or more of the period's dates on which another
+  site has an event. They needn't be in a row. A site with no events gets no warning.
+- A site's unused compartments get a warning if, without them, a size would go from no full days to
+  seven or more. That's any size that would still have a row in the report, even by its parcels alone.
+- The warnings about the whole log come first, by date. Each site's follow, by its name's code
+  points: its silences by date, and then its unused compartments.
 - A site has a row for each size that it has compartments of, or received parcels of.
 - A size gets a lower bound if it was full on every day of some weekday, and no site with room links
   that weekday to its others. The bound then includes the estimate for the other weekdays.

@@ -42,6 +42,9 @@ Both files are CSV with a header. Rows may be in any order, and other columns ar
 | `--from 2026-03-09`, `--to 2026-03-15` | The days to analyze. The default is the whole log. Use them to leave out a partial first or last day. |
 | `--csv` | Print CSV, with a row for each site and size. |
 
+A local time that the clocks show twice is read as the first. A log with events in that hour needs
+offsets, as in `2026-10-25T02:10+01:00`, or it may be misread or rejected.
+
 Days with no event at any site still count, so each run of seven or more gets a warning on standard
 error, whether it's inside the log or after its last event. Days before the log's first event count
 for no site, and get none.
