@@ -49,8 +49,12 @@ Days with no event at any site still count, so each run of seven or more gets a 
 error, whether it's inside the log or after its last event. Days before the log's first event count
 for no site, and get none.
 
-It exits with 1 if a file is rejected, 2 for a bad option or an unreadable file, and 3 if the
-output couldn't be written. A year at 1,000 sites (13 million events) takes about 5 seconds.
+A period of more than 7,305 days (20 years), counting both ends, is refused. If the log has a
+placeholder date, such as 9999-12-31, shorten the period with `--from` and `--to`.
+
+It exits with 1 if a file is rejected, 2 for a bad option, a period that's too long or an unreadable
+file, and 3 if the output couldn't be written. A year at 1,000 sites (13 million events) takes about
+5 seconds.
 
 ## How it estimates
 A size is unavailable while it and every larger size are full, and a day with any such time is a
@@ -97,6 +101,7 @@ given. Reading the files and printing are outside them.
   overlap, and stop at its end. Each deposit during them is counted on exactly one, even at a site
   that opened late. For the years 1 to 9998, a time whose date is in the period is on one of those
   days. That each day has the right midnights and weekday is only tested.
+- No period of more than 7,305 days is accepted.
 - Estimated demand is the deposits counted plus the loss, and so is never below them.
 - A size with no full days has lost nothing. One whose days were all full gets only its deposits, as
   a lower bound. A site's total is a lower bound exactly when one of its sizes is.

@@ -85,6 +85,7 @@ fn rejected(file: cli.File, rejection: Rejection) -> Failure {
 
 fn choose_period(options: Options, dates: [time.Date]) -> Period {
   proved require period.are_in_order(dates)
+  claim if succeeds { not result.is_too_long() }
 
   if dates.is_empty() {
     fail Failure.rejected("{options.events.text()}: there are no events")
@@ -92,6 +93,13 @@ fn choose_period(options: Options, dates: [time.Date]) -> Period {
 
   chosen = Period.choose(dates, options.from, options.to)
     else fail Failure.cannot_start("--from and --to leave no days to analyze")
+  if chosen.is_too_long() {
+    fail Failure.cannot_start(
+      "the period from {chosen.first} to {chosen.last} has more than "
+        + "{period.max_days.with_commas()} days (see --from and --to)"
+    )
+  }
+
   for silence in chosen.suspect_silences(dates) {
     io.print_error("locker-demand: warning: {describe(silence)}")
   }

@@ -172,8 +172,8 @@ test "events before --from still fill compartments, but aren't counted" with sce
 
 test "a date far in the future gets a warning, and --to leaves it out" with scenarios {
   with_tool(() => {
-    expect run_log("{events}\n2062-03-09T10:00Z,Market,1,pickup").stderr
-      == "locker-demand: warning: no site has an event between 2026-03-09 and 2062-03-09, "
+    expect run_log("{events}\n2042-03-09T10:00Z,Market,1,pickup").stderr
+      == "locker-demand: warning: no site has an event between 2026-03-09 and 2042-03-09, "
         + "and those days count (see --from and --to)\n"
     expect run_command("doors other --to 2026-03-09") == run_command("doors log")
   })
@@ -525,6 +525,43 @@ test "the end of the log goes by the local date" with scenarios {
     command = "doors log --zone Pacific/Auckland"
     expect run_command("{command} --to 2026-03-17").stderr == end_warning("2026-03-10")
     expect run_command("{command} --to 2026-03-16").stderr == ""
+  })
+}
+
+fn too_long(first: Str, last: Str) -> CommandResult {
+  refusal(2, "the period from {first} to {last} has more than 7,305 days (see --from and --to)")
+}
+
+test "a placeholder date is refused, until --to leaves it out" with scenarios {
+  with_tool(() => {
+    date = each("9999-12-31", "2062-03-09")
+    expect run_log("{events}\n{date} 00:00,Market,1,pickup") == too_long("2026-03-02", date)
+    expect run_command("doors other --to 2026-03-09") == run_command("doors log")
+  })
+}
+
+test "a period of 7,305 days is accepted, and one more at either end is refused" with scenarios {
+  with_tool(() => {
+    write_columns([quiet_library])
+    expect run_command("doors log --to 2046-03-01 --csv") == CommandResult {
+      stdout: """
+        rank,site,size,days,full_days,seen,lost,demand,kind
+        1,Library,M,7305,1,21,0.00,21.00,estimate
+
+        """,
+      stderr: end_warning("2026-03-14"),
+    }
+
+    expect run_command("doors log --to 2046-03-02") == too_long("2026-03-02", "2046-03-02")
+    expect run_command("doors log --from 2026-03-01 --to 2046-03-01")
+      == too_long("2026-03-01", "2046-03-01")
+  })
+}
+
+test "a rejected file exits with 1, however long its period" with scenarios {
+  with_tool(() => {
+    expect run_log("{events}\n9999-12-31 00:00,Market,1,deposit")
+      == refusal(1, `other: line 7: this deposit puts two parcels in compartment "1" at "Market"`)
   })
 }
 

@@ -10,6 +10,15 @@ pub spec fn are_in_order(dates: [Date]) -> Bool {
   }
 }
 
+// Twenty years. A longer period more likely comes from a placeholder date, and would take minutes.
+pub const max_days = 7305
+
+pub fn Period.is_too_long(self) -> Bool {
+  claim result == (@first.through(@last).size > 7305)
+
+  @last.day_number() - @first.day_number() + 1 > max_days
+}
+
 // A silence this long across every site is more likely a hole in the log, or a mistyped date.
 const suspect_gap_days = 7
 
