@@ -45,16 +45,26 @@ Both files are CSV with a header. Rows may be in any order, and other columns ar
 A local time that the clocks show twice is read as the first. A log with events in that hour needs
 offsets, as in `2026-10-25T02:10+01:00`, or it may be misread or rejected.
 
-Days with no event at any site still count, so each run of seven or more gets a warning on standard
-error, whether it's inside the log or after its last event. Days before the log's first event count
-for no site, and get none.
-
 A period of more than 7,305 days (20 years), counting both ends, is refused. If the log has a
 placeholder date, such as 9999-12-31, shorten the period with `--from` and `--to`.
 
 It exits with 1 if a file is rejected, 2 for a bad option, a period that's too long or an unreadable
 file, and 3 if the output couldn't be written. A year at 1,000 sites (13 million events) takes about
 5 seconds.
+
+## Warnings
+Warnings go to standard error, and change neither the report nor the exit code.
+
+Days with no event at any site still count, so each run of seven or more gets a warning, whether
+it's inside the log or after its last event. Days before the log's first event count for no site,
+and get none.
+
+A site's days also count when it alone goes quiet. After its first event, each of its silences gets
+a warning if it holds seven or more of the period's dates on which another site has an event. A
+shorter silence gets none.
+
+    site Station has no event between 2026-03-04 and 2026-03-13, and those days count
+    site Station has no event after 2026-03-06, and those days count
 
 ## How it estimates
 A size is unavailable while it and every larger size are full, and a day with any such time is a
@@ -114,6 +124,9 @@ given. Reading the files and printing are outside them.
   hundredth.
 - Given the dates that have events, each run of seven or more days that count and have none is
   found once, with the dates of the events beside it. No shorter run is.
+- Given those dates and a site's own, a silence of that site is found exactly when it holds seven or
+  more of the period's dates that have events, and has the dates of the site's events beside it. So
+  seven counted days in a row on which only other sites have events are always within one.
 
 ## What's checked at run time
 That the fit settles, and that its losses are finite and not negative. If one of these checks

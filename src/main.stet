@@ -11,7 +11,7 @@ import unicode
 import ./days
 import ./period { Period, Silence }
 import ./ranking
-import ./records { CompartmentRow, EventRow, Records, Rejection }
+import ./records { CompartmentRow, EventRow, Records, Rejection, Site }
 import ./report
 
 // Estimates the parcels that full lockers turned away, and ranks sites for extra doors.
@@ -100,9 +100,7 @@ fn choose_period(options: Options, dates: [time.Date]) -> Period {
     )
   }
 
-  for silence in chosen.suspect_silences(dates) {
-    io.print_error("locker-demand: warning: {describe(silence)}")
-  }
+  for silence in chosen.suspect_silences(dates) { warn(describe(silence)) }
 
   chosen
 }
@@ -114,6 +112,24 @@ fn describe(silence: Silence) -> Text {
     :after_log(end) =>
       "the log's last event is on {end}, and the period's days after it count (see --to)"
   }
+}
+
+fn warn_of_silences(site: Site, chosen: Period, dates: [time.Date]) {
+  proved require period.are_in_order(dates)
+
+  for silence in chosen.site_silences(site.event_dates, dates) {
+    when = match silence {
+      :between(gap) => "between {gap.first} and {gap.last}"
+      :after_log(end) => "after {end}"
+    }
+
+    warn("site {site.name} has no event {when}, and those days count")
+  }
+}
+
+// Prints one line on standard error, with any control characters escaped.
+fn warn(message: Str) {
+  Log.line("locker-demand: warning: {system.unquoted_line(message)}")
 }
 
 fn run(options: Options) {
@@ -129,6 +145,8 @@ fn run(options: Options) {
   chosen = choose_period(options, dates)
 
   calendar = days.calendar(chosen.first, chosen.last, local)
+  for site in sites { warn_of_silences(site, chosen, dates) }
+
   ranked = ranking.rank_sites(sites, size_names.size, calendar)
   output = if options.csv {
     report.as_csv(ranked, size_names)

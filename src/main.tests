@@ -528,6 +528,78 @@ test "the end of the log goes by the local date" with scenarios {
   })
 }
 
+fn quiet_warning(site: Str, when: Str) -> Text {
+  "locker-demand: warning: site {site} has no event {when}, and those days count\n"
+}
+
+test "a site that stops gets a warning, and its days still count" with scenarios {
+  with_tool(() => {
+    write_columns([Column { ..station, deposits: "2 1 2 1 1" }, quiet_library])
+    expect run_command("doors log") == CommandResult {
+      stdout: """
+        2026-03-02 to 2026-03-14 (UTC)
+
+        Sites ranked for extra columns of doors
+        Rank  Site     Days  Seen  Lost  Lost a week  Worst size
+           1  Library    13    21  1.31         0.71  M
+           2  Station    13     7  0.64         0.34  M
+
+        Demand by size
+        Site     Size  Full days  Seen  Lost  Demand
+        Library  M          1/13    21  1.31   22.31
+        Station  M          2/13     7  0.64    7.64
+
+        """,
+      stderr: quiet_warning("Station", "after 2026-03-06"),
+    }
+
+    // Station is silent for seven days, but Library has events on only six of them.
+    expect run_command("doors log --to 2026-03-13").stderr == ""
+  })
+}
+
+test "a site's pause is named by the events beside it, even outside the period" with scenarios {
+  with_tool(() => {
+    write_columns([Column { ..station, deposits: "2 1 2 0 0 0 0 0 0 0 0 1 2" }, quiet_library])
+    warning = quiet_warning("Station", "between 2026-03-04 and 2026-03-13")
+    expect run_command("doors log --csv") == CommandResult {
+      stdout: """
+        rank,site,size,days,full_days,seen,lost,demand,kind
+        1,Library,M,13,1,21,1.22,22.22,estimate
+        2,Station,M,13,3,8,1.03,9.03,estimate
+
+        """,
+      stderr: warning,
+    }
+
+    expect run_command("doors log --from 2026-03-05 --to 2026-03-12").stderr == warning
+    expect run_command("doors log --from 2026-03-06").stderr == ""
+    expect run_command("doors log --to 2026-03-11").stderr == ""
+  })
+}
+
+test "a site that opens late, or never does, gets no warning" with scenarios {
+  with_tool(() => {
+    write_columns([Column { ..station, deposits: each("0 0 0 0 0 0 0 0 0 0 0 2", "") }, library])
+    expect run_command("doors log").stderr == ""
+  })
+}
+
+test "sites' warnings go by their names' code points, and each takes one line" with scenarios {
+  with_tool(() => {
+    names = ["Étoile", "annex", "\"Gare\n\u{1b}[1m\"", "Zoo"]
+    write_columns(names.map(name => Column { ..station, site: name, deposits: "1" }) + [library])
+    expect run_command("doors log").stderr
+      == [`Gare\x0a\x1b[1m`, "Zoo", "annex", "Étoile"]
+        .map(name => quiet_warning(name, "after 2026-03-02"))
+        .join("")
+
+    // An error escapes the name in the same way.
+    expect run_log("time,site,compartment,event\n2026-03-02 10:00,{names[2]},X,pickup").stderr
+      .contains(`Gare\x0a\x1b[1m`)
+  })
+}
+
 fn too_long(first: Str, last: Str) -> CommandResult {
   refusal(2, "the period from {first} to {last} has more than 7,305 days (see --from and --to)")
 }
@@ -822,13 +894,17 @@ test "a damaged log is read or rejected" (position: u16, new_byte: u8?) with sce
   })
 }
 
+fn write_network(drawn: Network, seed: Int) {
+  (doors, log) = drawn.files(seed)
+  write_file("doors", doors)
+  write_file("log", log)
+}
+
 // Runs the command on a drawn network. If that has days to analyze, it passes on the lines of the
 // report and the rows of the CSV.
 fn with_report(drawn: Network, seed: Int, check: fn([Str], [List<Text>])) {
   with_tool(() => {
-    (doors, log) = drawn.files(seed)
-    write_file("doors", doors)
-    write_file("log", log)
+    write_network(drawn, seed)
     outcome = run_command("doors log {drawn.options()}")
     expect outcome.exit_code == match drawn.period() {
       none => 1
@@ -945,4 +1021,39 @@ test "no site with an estimate ranks above one that has days and only bounds" (s
     first = rows.find_where(row => estimated.has(row[1])) else return
     expect rows[first..].all(row => estimated.has(row[1]) or row[3] == "0")
   })
+}
+
+test "the warnings are exactly those that are due, in order" (seed: u16) with scenarios {
+  drawn = Network.draw(each(Clocks.all), seed)
+  some((first, last)) = drawn.period() else return
+  if first > last { return }
+  var expected = ""
+  for quiet in drawn.silences(drawn.lockers) {
+    if quiet.days.size < 7 { continue }
+    expected.add(match quiet.after {
+      some(after) => gap_warning(date_text(quiet.before), date_text(after))
+      none => end_warning(date_text(quiet.before))
+    })
+  }
+
+  for locker in drawn.lockers { expected.add(site_warnings(drawn, locker)) }
+  with_tool(() => {
+    write_network(drawn, seed)
+    outcome = run_command("doors log {drawn.options()}")
+    expect outcome.exit_code == 0 and outcome.stderr == expected
+  })
+}
+
+fn site_warnings(drawn: Network, locker: network.Locker) -> Text {
+  var expected = ""
+  busy_days = drawn.event_days(drawn.lockers.filter(other => other.name != locker.name))
+  for quiet in drawn.silences([locker]) {
+    if quiet.days.count(day => busy_days.has(day)) < 7 { continue }
+    expected.add(quiet_warning(locker.name, match quiet.after {
+      some(after) => "between {date_text(quiet.before)} and {date_text(after)}"
+      none => "after {date_text(quiet.before)}"
+    }))
+  }
+
+  expected
 }

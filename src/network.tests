@@ -141,7 +141,7 @@ pub fn Network.options(self) -> Text {
   options
 }
 
-fn Network.event_days(self, lockers: [Locker]) -> List<Int> {
+pub fn Network.event_days(self, lockers: [Locker]) -> List<Int> {
   doors = lockers.flat_map(locker => locker.doors)
   doors.flat_map(door => door.uses.map(use => @ticks[use.tick].day))
 }
@@ -190,4 +190,22 @@ pub fn Network.always_filled(self, locker: Locker, size: Int) -> Bool {
   not days.is_empty() and days.all(day => {
     day.is_full or (not taken.is_empty() and taken.all(other => other.weekday != day.weekday))
   })
+}
+
+// The period's days that lie between one event and the next, if there's a next.
+pub data Quiet { before: Int, after: Int?, days: List<Int> = [] }
+
+// Finds the days on which none of these sites had an event, though one had before.
+pub fn Network.silences(self, lockers: [Locker]) -> List<Quiet> {
+  (first, last) = @period() else return []
+  events = @event_days(lockers)
+  var by_start = Map<Int, Quiet>()
+  for day in first..=last {
+    if events.has(day) { continue }
+    before = events.filter(other => other < day).max() else continue
+    after = events.filter(other => other > day).min()
+    by_start.get_or_insert(before, Quiet { before, after }).days.push(day)
+  }
+
+  by_start.values()
 }

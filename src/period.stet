@@ -19,7 +19,7 @@ pub fn Period.is_too_long(self) -> Bool {
   @last.day_number() - @first.day_number() + 1 > max_days
 }
 
-// A silence this long across every site is more likely a hole in the log, or a mistyped date.
+// A silence this long is more likely a hole in the log, a closed site or a mistyped date.
 const suspect_gap_days = 7
 
 // An end that isn't given is the log's. Returns none if that leaves no days.
@@ -65,7 +65,7 @@ spec fn Period.is_long_gap(self, dates: [Date], gap: Period) -> Bool {
     and any i in 1..dates.size { gap.first == dates[i - 1] and gap.last == dates[i] }
 }
 
-// Each of these holds the dates of the events beside it.
+// A break in the whole log, or in one site's. Each case holds the dates of the events beside it.
 pub type Silence = between(Period) | after_log(Date)
 
 spec fn Silence.has_week(self, start: Int) -> Bool {
@@ -139,4 +139,99 @@ pub fn Period.suspect_silences(self, dates: [Date]) -> List<Silence> {
 // Counts the period's days that come after `date`.
 fn Period.days_after(self, date: Date) -> Int {
   max(@last.day_number() - max(date.day_number(), @first.day_number() - 1), 0)
+}
+
+// Says that `date` is one of the period's, and falls within the silence.
+spec fn Period.has_within(self, silence: Silence, date: Date) -> Bool {
+  @first.day_number() <= date.day_number() <= @last.day_number() and match silence {
+    :between(gap) => gap.first.day_number() < date.day_number() < gap.last.day_number()
+    :after_log(end) => end.day_number() < date.day_number()
+  }
+}
+
+// Says that the silence runs from one of these dates to the next, or on from the last.
+spec fn Silence.is_in(self, dates: [Date]) -> Bool {
+  match self {
+    :between(gap) => any i in 1..dates.size { gap.first == dates[i - 1] and gap.last == dates[i] }
+    :after_log(end) => dates.last() == end
+  }
+}
+
+// Returns the silences of one site that the planner should be warned of. `own` has the dates of its
+// events, and `all` has each date with an event at any site. Within its silences, that's another's.
+pub fn Period.site_silences(self, own: [Date], all: [Date]) -> List<Silence> {
+  proved require are_in_order(own), are_in_order(all)
+
+  claim every silence: Silence {
+    result.has(silence)
+      == (silence.is_in(own) and all.count(date => @has_within(silence, date)) >= 7)
+  }
+
+  silences_in(own).filter(silence => @count_within(silence, all) >= suspect_gap_days)
+}
+
+// A site that's silent for a week, while others have events every day, never passes unnoticed.
+pub proof fn no_quiet_site_is_missed(chosen: Period, own: [Date], all: [Date], start: Int) {
+  require are_in_order(own), are_in_order(all)
+  require chosen.counts_silent_week(own, start), has_each_day(all, start, start + 7)
+
+  claim any silence in chosen.site_silences(own, all) { silence.has_week(start) }
+
+  next = own.partition_point(date => date.day_number() < start)
+  around = if next < own.size {
+    Silence.between(Period { first: own[next - 1], last: own[next] })
+  } else {
+    Silence.after_log(own[next - 1])
+  }
+
+  prove around.is_in(own) and around.has_week(start)
+  each_day_counts(all, start, start + 7)
+  prove all.count(date => chosen.has_within(around, date)) >= 7
+  prove chosen.site_silences(own, all).has(around)
+}
+
+// Says that there's a date for each day number from `start` up to `end`.
+spec fn has_each_day(dates: [Date], start: Int, end: Int) -> Bool {
+  every day in start..end {
+    any date in dates { date.day_number() == day }
+  }
+}
+
+proof fn each_day_counts(dates: [Date], start: Int, end: Int) {
+  require has_each_day(dates, start, end)
+  claim dates.count(date => start <= date.day_number() < end) >= end - start
+  decreases max(end - start, 0)
+
+  if start < end {
+    each_day_counts(dates, start, end - 1)
+    prove dates.count(date => date.day_number() == end - 1) >= 1
+  }
+}
+
+// Returns the silence that follows each date, however short.
+fn silences_in(dates: [Date]) -> List<Silence> {
+  proved require are_in_order(dates)
+  claim every silence: Silence { result.has(silence) == silence.is_in(dates) }
+
+  List.filled_by(dates.size, index => {
+    if dates.get(index + 1) is some(next) {
+      Silence.between(Period { first: dates[index], last: next })
+    } else {
+      Silence.after_log(dates[index])
+    }
+  })
+}
+
+fn Period.count_within(self, silence: Silence, dates: [Date]) -> Size {
+  proved require are_in_order(dates)
+  claim result == dates.count(date => @has_within(silence, date))
+
+  (before, last_silent) = match silence {
+    :between(gap) => (gap.first, min(gap.last.day_number() - 1, @last.day_number()))
+    :after_log(end) => (end, Int(@last.day_number()))
+  }
+
+  first_silent = max(before.day_number() + 1, @first.day_number())
+  earlier = dates.partition_point(date => date.day_number() < first_silent)
+  dates[earlier..].partition_point(date => date.day_number() <= last_silent)
 }

@@ -5,6 +5,7 @@ import unicode
 import zone
 import ./days
 import ./occupancy { Compartment }
+import ./period
 import ./stays { Event }
 
 pub data CompartmentRow { site: Text, compartment: Text, size: Text }
@@ -22,7 +23,9 @@ pub type Site {
   pub readonly compartments: List<Compartment>,
   pub readonly deposits: List<List<Moment>>,  // for each parcel size
   pub readonly first_event: Moment?,
+  pub readonly event_dates: List<time.Date>,
 }
+  claim period.are_in_order(@event_dates)
   claim every times in @deposits { days.are_in_order(times) }
   claim none_is_before(@deposits, @first_event)
 
@@ -38,13 +41,14 @@ pub fn Site.new(
   take compartments: List<Compartment>,
   take deposits: List<List<Moment>>,
   first_event: Moment?,
+  event_dates: [time.Date],
 ) -> Site {
   proved require none_is_before(deposits, first_event)
   claim result.deposits.size == (old deposits).size
     and every size, times in old deposits { is_permutation(result.deposits[size], times) }
 
   for edit times in deposits { times.sort() }
-  Site { name, compartments, deposits, first_event }
+  Site { name, compartments, deposits, first_event, event_dates: event_dates.sorted() }
 }
 
 type CompartmentLog { size: Size, deposits: List<Event> = [], pickups: List<Event> = [] }
@@ -53,6 +57,7 @@ type SiteLog {
   compartments: Map<Text, CompartmentLog> = Map(),
   deposits: List<List<Moment>>,
   first_event: Moment? = none,
+  dates: Set<time.Date> = Set(),  // the local dates that have an event
 }
   claim none_is_before(@deposits, @first_event)
 
@@ -69,7 +74,6 @@ pub type Records {
   size_names: List<Text>,  // smallest first
   local: zone.Zone,
   sites: Map<Text, SiteLog> = Map(),
-  dates: Set<time.Date> = Set(),  // the local dates that have an event
 }
 
 pub fn Records.new(take size_names: List<Text>, take local: zone.Zone) -> Records {
@@ -118,10 +122,14 @@ pub fn Records.add_event(edit self, row: EventRow, line: Int) {
     fail Rejection { line, message: "the event is \"{row.event}\", and not deposit or pickup" }
   }
 
-  @dates.add(date)
+  site.dates.add(date)
 }
 
-pub fn Records.event_dates(self) -> List<time.Date> { @dates.keys().sorted() }
+pub fn Records.event_dates(self) -> List<time.Date> {
+  var dates = Set<time.Date>()
+  for _, site in @sites { dates.add_all(site.dates) }
+  dates.keys().sorted()
+}
 
 // Rebuilds each compartment's history. The sites come out in order of name.
 pub fn Records.into_sites(take self) -> List<Site> {
@@ -132,7 +140,8 @@ pub fn Records.into_sites(take self) -> List<Site> {
       compartments.push(compartment.rebuild(name, label))
     }
 
-    sites.push(Site(name, compartments, replace(edit log.deposits, []), log.first_event))
+    deposits = replace(edit log.deposits, [])
+    sites.push(Site(name, compartments, deposits, log.first_event, log.dates.keys()))
   }
 
   sites.sort_by(site => site.name[..])
