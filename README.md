@@ -66,6 +66,15 @@ shorter silence gets none.
     site Station has no event between 2026-03-04 and 2026-03-13, and those days count
     site Station has no event after 2026-03-06, and those days count
 
+A compartment is *unused* if it has no event in the whole log, and it still counts as empty. Suppose
+that a site's unused compartments were left out of the file. If a size that still had a row would
+then go from no full days to seven or more, one warning lists them all. A door that breaks or is
+added partway through the log has events, so it gets none.
+
+    site Station has compartments that may be out of service: L1, L2
+
+The warnings about the whole log come first. Each site's follow, in the order of the sites' names.
+
 ## How it estimates
 A size is unavailable while it and every larger size are full, and a day with any such time is a
 *full day*. For each size, daily demand is Poisson, and its mean is a level for the site times a
@@ -77,9 +86,9 @@ total was within 1% of the truth. With three sizes that overflowed, and pickups 
 it was about 50% too high, though the sites came out in the right order. In another such simulation
 it was 75% too high.
 
-**They can be understated too, with no warning.** A compartment that's listed but out of service
-counts as free, and a site that has closed or stopped reporting counts as having no demand. Leave
-such compartments out of the file, and such days out of the period.
+**They can be understated too.** A compartment that's listed but out of service counts as free, and
+a site that has closed or stopped reporting counts as having no demand. The warnings catch only some
+of these. Leave such compartments out of the file, and such days out of the period.
 
 ## How it ranks
 Sites that *always filled* come first, then those that are *too full to estimate*, and then the rest.
@@ -127,6 +136,8 @@ given. Reading the files and printing are outside them.
 - Given those dates and a site's own, a silence of that site is found exactly when it holds seven or
   more of the period's dates that have events, and has the dates of the site's events beside it. So
   seven counted days in a row on which only other sites have events are always within one.
+- A site's unused compartments are named, all of them and no others, exactly when they meet the rule
+  above.
 
 ## What's checked at run time
 That the fit settles, and that its losses are finite and not negative. If one of these checks
@@ -134,7 +145,8 @@ failed, the command would stop without a report.
 
 ## What's only tested
 The whole command is compared with simple models, on generated logs with shuffled rows. These have
-ties, weekly routines, late openings, `--from` and `--to`, and seven kinds of clock change.
+ties, weekly routines, late openings, unused doors, `--from` and `--to`, and seven kinds of clock
+change.
 
 - Reading the files, giving each row to its compartment and size, and collecting the dates. So it's
   only tested that the order of the rows doesn't matter.
@@ -143,4 +155,5 @@ ties, weekly routines, late openings, `--from` and `--to`, and seven kinds of cl
   also tested against exact sums, the likelihood's definition and simulated lockers whose true
   losses are known.
 - Which size is the worst, and the order of sites with the same weekly loss.
-- Printing the report, its `>=` marks and the warnings, and the exit codes.
+- Printing the report, its `>=` marks and the warnings, and the exit codes. The warnings are compared
+  with a model's, in order, so one that isn't due fails just as one that's missing does.

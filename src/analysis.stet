@@ -138,7 +138,15 @@ fn estimate_size(
   SizeEstimate { size, estimate: found, always_filled }
 }
 
-fn has_size(site: Site, size: Size) -> Bool {
+pub fn full_days(site: Site, size: Size, calendar: [Day]) -> Size {
+  proved require are_consecutive(calendar)
+  claim result == facts.days_of(site, calendar).count(day => facts.was_full(site, size, day))
+
+  observe(site, size, calendar).count(day => day.is_full)
+}
+
+// Says whether the report has a row for this size at this site.
+pub fn has_size(site: Site, size: Size) -> Bool {
   site.compartments.any(compartment => compartment.size == size) or site.deposits[size].size > 0
 }
 

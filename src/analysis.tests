@@ -16,7 +16,7 @@ fn site_with(busy_days: [Int]) -> Site {
   stays = busy_days.map(day => Span { from: at(day, 9), to: at(day, 17) })
   deposits = busy_days.map(day => at(day, 9))
   dates = deposits.map(moment => time.date(moment))
-  Site("A", [Compartment(1, stays)], [deposits, [], []], deposits.first(), dates)
+  Site("A", [Compartment("M1", 1, stays)], [deposits, [], []], deposits.first(), dates)
 }
 
 // One Monday had at least 1 and the other had 0, so the rate is ln 2, and the excess 2 ln 2 - 1.

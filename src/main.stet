@@ -8,11 +8,12 @@ import system
 import time
 import tzdata
 import unicode
-import ./days
+import ./days { Day }
 import ./period { Period, Silence }
 import ./ranking
 import ./records { CompartmentRow, EventRow, Records, Rejection, Site }
 import ./report
+import ./unused
 
 // Estimates the parcels that full lockers turned away, and ranks sites for extra doors.
 data Options {
@@ -127,6 +128,15 @@ fn warn_of_silences(site: Site, chosen: Period, dates: [time.Date]) {
   }
 }
 
+fn warn_of_unused(site: Site, calendar: [Day]) {
+  proved require days.are_consecutive(calendar)
+
+  names = unused.suspects(site, calendar)
+  if not names.is_empty() {
+    warn("site {site.name} has compartments that may be out of service: {names.join(", ")}")
+  }
+}
+
 // Prints one line on standard error, with any control characters escaped.
 fn warn(message: Str) {
   Log.line("locker-demand: warning: {system.unquoted_line(message)}")
@@ -145,7 +155,10 @@ fn run(options: Options) {
   chosen = choose_period(options, dates)
 
   calendar = days.calendar(chosen.first, chosen.last, local)
-  for site in sites { warn_of_silences(site, chosen, dates) }
+  for site in sites {
+    warn_of_silences(site, chosen, dates)
+    warn_of_unused(site, calendar)
+  }
 
   ranked = ranking.rank_sites(sites, size_names.size, calendar)
   output = if options.csv {

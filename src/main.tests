@@ -24,6 +24,9 @@ const events = """
   2026-03-09T12:00Z,Library,1,pickup
   """
 
+// Library's first compartment is full on all eight days, and its second is never used.
+const library_warning = unused_warning("Library", "2")
+
 fn with_tool(scene: fn()) {
   scenarios.run(main, autostart: false, files: [("doors", compartments), ("log", events)], scene)
 }
@@ -62,6 +65,7 @@ test "the report ranks the sites and gives each size's demand" with scenarios {
         nothing is counted as lost on them, and the true figure may be far higher.
 
         """,
+      stderr: library_warning,
     }
   })
 }
@@ -78,6 +82,7 @@ test "--csv gives the same figures" with scenarios {
         4,Depot,S,0,0,0,0.00,0.00,lower_bound
 
         """,
+      stderr: library_warning,
     }
   })
 }
@@ -175,6 +180,7 @@ test "a date far in the future gets a warning, and --to leaves it out" with scen
     expect run_log("{events}\n2042-03-09T10:00Z,Market,1,pickup").stderr
       == "locker-demand: warning: no site has an event between 2026-03-09 and 2042-03-09, "
         + "and those days count (see --from and --to)\n"
+        + library_warning
     expect run_command("doors other --to 2026-03-09") == run_command("doors log")
   })
 }
@@ -475,6 +481,7 @@ test "a site with an estimate for one size ranks by its weekly loss" with scenar
         {lower_bound_note}
 
         """,
+      stderr: unused_warning("Station", "S2"),
     }
   })
 }
@@ -523,8 +530,9 @@ test "a long silence doesn't hide a shorter one" with scenarios {
 test "the end of the log goes by the local date" with scenarios {
   with_tool(() => {
     command = "doors log --zone Pacific/Auckland"
-    expect run_command("{command} --to 2026-03-17").stderr == end_warning("2026-03-10")
-    expect run_command("{command} --to 2026-03-16").stderr == ""
+    expect run_command("{command} --to 2026-03-17").stderr
+      == end_warning("2026-03-10") + library_warning
+    expect run_command("{command} --to 2026-03-16").stderr == library_warning
   })
 }
 
@@ -582,6 +590,109 @@ test "a site that opens late, or never does, gets no warning" with scenarios {
   with_tool(() => {
     write_columns([Column { ..station, deposits: each("0 0 0 0 0 0 0 0 0 0 0 2", "") }, library])
     expect run_command("doors log").stderr == ""
+  })
+}
+
+fn unused_warning(site: Str, names: Str) -> Text {
+  "locker-demand: warning: site {site} has compartments that may be out of service: {names}\n"
+}
+
+const dead_doors = Column { ..station, size: "L", deposits: "" }
+
+// Both of its doors are full on seven days, of which 2 March is the first.
+const often_full = Column { ..station, deposits: "2 2 1 2 2 1 0 2 1 2 2 1 1" }
+
+test "dead doors that hide seven full days get a warning, and still count as empty" with scenarios {
+  with_tool(() => {
+    write_columns([often_full, quiet_library, dead_doors])
+    expect run_command("doors log") == CommandResult {
+      stdout: """
+        2026-03-02 to 2026-03-14 (UTC)
+
+        Sites ranked for extra columns of doors
+        Rank  Site     Days  Seen  Lost  Lost a week  Worst size
+           1  Library    13    21  1.00         0.54  M
+           2  Station    13    19  0.00         0.00  none
+
+        Demand by size
+        Site     Size  Full days  Seen  Lost  Demand
+        Library  M          1/13    21  1.00   22.00
+        Station  M          0/13    19  0.00   19.00
+        Station  L          0/13     0  0.00    0.00
+
+        """,
+      stderr: unused_warning("Station", "L1, L2"),
+    }
+
+    // They hide only six of this period's days.
+    expect run_command("doors log --from 2026-03-03").stderr == ""
+  })
+}
+
+test "unused doors that hide nothing get no warning" with scenarios {
+  with_tool(() => {
+    // Station's parcels wouldn't fit in these doors. Or it has room without them.
+    write_columns(
+      each(
+        [often_full, Column { ..dead_doors, size: "S" }],
+        [Column { ..library, site: "Station" }, dead_doors],
+      )
+    )
+    expect run_command("doors log").stderr == ""
+  })
+}
+
+test "a door with any event isn't unused, even if that's outside the period" with scenarios {
+  with_tool(() => {
+    write_columns([often_full, Column { ..dead_doors, doors: 1 }])
+    log = scenarios.read_file("log") else panic("it was written")
+    write_file(
+      "log",
+      log + each(
+        "2026-03-01 10:00,Station,L1,pickup,\n",
+        "2026-03-20 10:00,Station,L1,deposit,\n",
+        "2026-03-05 10:00,Station,L1,deposit,\n2026-03-05 10:00,Station,L1,pickup,\n",
+      ),
+    )
+    expect run_command("doors log --from 2026-03-02 --to 2026-03-14").stderr == ""
+  })
+}
+
+// The unused doors are small, so they hide nothing of the medium size.
+test "a size that keeps its row by its parcels alone can cause the warning" with scenarios {
+  with_tool(() => {
+    write_columns([Column { ..often_full, parcel_size: "S" }, Column { ..dead_doors, size: "S" }])
+    expect run_command("doors log").stderr == unused_warning("Station", "S1, S2")
+  })
+}
+
+test "one warning lists all the unused doors by code point, however many" with scenarios {
+  with_tool(() => {
+    write_columns([
+      Column { ..dead_doors, size: "s", doors: 1 },
+      Column { ..often_full, parcel_size: "XS" },
+      Column { ..dead_doors, doors: 400 },
+    ])
+    large = List.filled_by(400, index => "L{index + 1}").sorted().join(", ")
+    expect large.starts_with("L1, L10, L100, L101, ")
+    expect run_command("doors log").stderr == unused_warning("Station", "{large}, s1")
+  })
+}
+
+test "the log's warnings come first, then each site's silences and its doors" with scenarios {
+  with_tool(() => {
+    write_columns([
+      Column { ..station, deposits: "2 2 2 2 2 2 2" },
+      dead_doors,
+      Column { ..station, site: "Zoo", deposits: "1 0 0 0 0 0 0 0 1" },
+      Column { ..library, doors: 1, deposits: "1 1 1 1 1 1 1 1 1 1 1 1 1 1 1 1" },
+    ])
+    expect run_command("doors log --to 2026-03-31").stderr
+      == end_warning("2026-03-17")
+        + quiet_warning("Station", "after 2026-03-08")
+        + unused_warning("Station", "L1, L2")
+        + quiet_warning("Zoo", "between 2026-03-02 and 2026-03-10")
+        + quiet_warning("Zoo", "after 2026-03-10")
   })
 }
 
@@ -1024,7 +1135,8 @@ test "no site with an estimate ranks above one that has days and only bounds" (s
 }
 
 test "the warnings are exactly those that are due, in order" (seed: u16) with scenarios {
-  drawn = Network.draw(each(Clocks.all), seed)
+  var drawn = Network.draw(each(Clocks.all), seed)
+  drawn.add_unused_doors(seed)
   some((first, last)) = drawn.period() else return
   if first > last { return }
   var expected = ""
@@ -1053,6 +1165,17 @@ fn site_warnings(drawn: Network, locker: network.Locker) -> Text {
       some(after) => "between {date_text(quiet.before)} and {date_text(after)}"
       none => "after {date_text(quiet.before)}"
     }))
+  }
+
+  reduced = locker.without_unused()
+  would_fill = [0, 1, 2].any(size => {
+    reduced.has_size(size)
+      and drawn.records(locker, size).all(day => not day.is_full)
+      and drawn.records(reduced, size).count(day => day.is_full) >= 7
+  })
+
+  if would_fill {
+    expected.add(unused_warning(locker.name, locker.unused_doors().join(", ")))
   }
 
   expected

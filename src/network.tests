@@ -103,6 +103,20 @@ fn draw_door(edit rng: Rng, habits: Habits, ticks: [Tick]) -> Door {
   Door { size, uses, is_held }
 }
 
+// A drawn door is seldom unused, so this gives each site up to two that are.
+pub fn Network.add_unused_doors(edit self, seed: Int) {
+  var rng = random.new(seed)
+  for edit locker in @lockers {
+    for _ in 0..rng.below(3) {
+      locker.doors.push(Door {
+        size: rng.below(3),
+        uses: [],
+        is_held: List.filled(tick_count, false),
+      })
+    }
+  }
+}
+
 // Returns the two files, with their rows shuffled and their times written in three ways.
 pub fn Network.files(self, seed: Int) -> (Text, Text) {
   var rng = random.new(seed), doors = List<Text>(), log = List<Text>()
@@ -182,6 +196,20 @@ pub fn Locker.has_size(self, size: Int) -> Bool {
   @doors.any(door => {
     door.size == size or door.uses.any(use => use.is_deposit and use.parcel_size == size)
   })
+}
+
+pub fn Locker.without_unused(self) -> Locker {
+  Locker { ..self, doors: @doors.filter(door => door.uses.size > 0) }
+}
+
+// A door is named by its position.
+pub fn Locker.unused_doors(self) -> List<Text> {
+  var names = List<Text>()
+  for number, door in @doors {
+    if door.uses.is_empty() { names.push("{number}") }
+  }
+
+  names
 }
 
 pub fn Network.always_filled(self, locker: Locker, size: Int) -> Bool {

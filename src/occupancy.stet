@@ -2,15 +2,22 @@
 import ./spans { Span, are_in_turn, covers, far_ahead, intersect, long_ago }
 
 // A size is its position in the list of sizes, so 0 is the smallest.
-pub type Compartment { pub readonly size: Size, pub readonly stays: List<Span> }
+pub type Compartment {
+  pub readonly name: Text,
+  pub readonly size: Size,
+  pub readonly stays: List<Span>,
+}
   // A compartment never holds two parcels.
   claim are_in_turn(@stays)
 
-pub fn Compartment.new(size: Size, take stays: List<Span>) -> Compartment {
+pub fn Compartment.new(take name: Text, size: Size, take stays: List<Span>) -> Compartment {
   proved require are_in_turn(stays)
 
-  Compartment { size, stays }
+  Compartment { name, size, stays }
 }
+
+// Says that it has no event in the whole log, since each event begins or ends a stay.
+pub fn Compartment.is_unused(self) -> Bool { @stays.is_empty() }
 
 // A parcel fits any compartment of its own size or larger, so all of those have to be full.
 pub spec fn is_unavailable(compartments: [Compartment], size: Size, time: Moment) -> Bool {

@@ -3,17 +3,17 @@ fn span(from: Int, to: Int) -> Span {
 }
 
 test "a size is available while a larger compartment is free" {
-  site = [Compartment(0, [span(1, 9)]), Compartment(1, [span(3, 5), span(7, 12)])]
+  site = [Compartment("S1", 0, [span(1, 9)]), Compartment("M1", 1, [span(3, 5), span(7, 12)])]
   expect unavailable_spans(site, 0) == [span(3, 5), span(7, 9)]
 }
 
 test "a free smaller compartment is no help" {
-  site = [Compartment(0, []), Compartment(1, [span(3, 5)])]
+  site = [Compartment("S1", 0, []), Compartment("M1", 1, [span(3, 5)])]
   expect unavailable_spans(site, 0).is_empty()
   expect unavailable_spans(site, 1) == [span(3, 5)]
 }
 
 test "one parcel that leaves as another arrives doesn't fill two compartments" {
-  site = [Compartment(0, [span(1, 3)]), Compartment(0, [span(3, 5)])]
+  site = [Compartment("S1", 0, [span(1, 3)]), Compartment("S2", 0, [span(3, 5)])]
   expect unavailable_spans(site, 0).is_empty()
 }

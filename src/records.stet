@@ -51,6 +51,11 @@ pub fn Site.new(
   Site { name, compartments, deposits, first_event, event_dates: event_dates.sorted() }
 }
 
+// Returns the site as it would be if the file left out its unused compartments.
+pub fn Site.without_unused(self) -> Site {
+  Site { ..self, compartments: @compartments.filter(compartment => not compartment.is_unused()) }
+}
+
 type CompartmentLog { size: Size, deposits: List<Event> = [], pickups: List<Event> = [] }
 
 type SiteLog {
@@ -161,6 +166,11 @@ fn CompartmentLog.rebuild(edit self, site: Str, label: Str) -> Compartment {
       }
   }
 
+  // It keeps its name too, and is unused only if it had no event.
+  claim if succeeds {
+    result.name == label and result.is_unused() == (old @deposits.size + old @pickups.size == 0)
+  }
+
   var deposits = replace(edit @deposits, []), pickups = replace(edit @pickups, [])
   deposits.sort_by(event => event.time)
   pickups.sort_by(event => event.time)
@@ -177,7 +187,7 @@ fn CompartmentLog.rebuild(edit self, site: Str, label: Str) -> Compartment {
     }
   }
 
-  Compartment(@size, held)
+  Compartment(label, @size, held)
 }
 
 fn Records.size_named(self, name: Str, line: Int) -> Size {
