@@ -186,8 +186,6 @@ pub proof fn no_quiet_site_is_missed(chosen: Period, own: [Date], all: [Date], s
 
   prove around.is_in(own) and around.has_week(start)
   each_day_counts(all, start, start + 7)
-  prove all.count(date => chosen.has_within(around, date)) >= 7
-  prove chosen.site_silences(own, all).has(around)
 }
 
 // Says that there's a date for each day number from `start` up to `end`.
@@ -202,10 +200,7 @@ proof fn each_day_counts(dates: [Date], start: Int, end: Int) {
   claim dates.count(date => start <= date.day_number() < end) >= end - start
   decreases max(end - start, 0)
 
-  if start < end {
-    each_day_counts(dates, start, end - 1)
-    prove dates.count(date => date.day_number() == end - 1) >= 1
-  }
+  if start < end { each_day_counts(dates, start, end - 1) }
 }
 
 // Returns the silence that follows each date, however short.
