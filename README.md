@@ -50,7 +50,7 @@ placeholder date, such as 9999-12-31, shorten the period with `--from` and `--to
 
 It exits with 1 if a file is rejected, 2 for a bad option, a period that's too long or an unreadable
 file, and 3 if the output couldn't be written. A year at 1,000 sites (13 million events) takes about
-5 seconds.
+5 to 10 seconds, depending on the machine.
 
 ## Warnings
 Warnings go to standard error, and change neither the report nor the exit code.
@@ -155,5 +155,5 @@ change.
   also tested against exact sums, the likelihood's definition and simulated lockers whose true
   losses are known.
 - Which size is the worst, and the order of sites with the same weekly loss.
-- Printing the report, its `>=` marks and the warnings, and the exit codes. The warnings are compared
-  with a model's, in order, so one that isn't due fails just as one that's missing does.
+- Printing the report, its `>=` marks and the warnings, and the exit codes. The warnings are
+  compared with a model's, in order, so one that isn't due fails just as one that's missing does.
