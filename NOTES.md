@@ -4,9 +4,11 @@
 None.
 
 ## Rules that must always hold
-1. A log that puts two parcels in one compartment is rejected, and a consistent log never is. This is
-   about times as they're read, so a local time that the clocks show twice is the first.
-2. A size counts as unavailable only when it and every larger size are full.
+1. A log that puts two parcels in one compartment is rejected, and a log that's consistent with
+   itself and the outages never is. This is about times as they're read, so a local time that the
+   clocks show twice is the first.
+2. A size counts as unavailable only when each compartment of that size or larger is full or out of
+   service.
 3. Estimated demand is never below the deposits actually seen.
 4. A site that always filled, on every day of its delivery weekdays, gets only a lower bound, and
    never ranks below a site that didn't.
@@ -22,6 +24,11 @@ None.
     passes without a warning.
 12. Neither a warning nor the limit on the period changes a count, a loss or a lower bound mark of a
     period that's accepted.
+13. A compartment that's out of service never counts as room, and a log that puts a parcel in one is
+    rejected.
+14. A closed day adds nothing to a site's days or its loss, and no outage changes the deposits seen
+    in a log that's accepted.
+15. Without `--outages`, nothing is out of service or closed, and the report has no outage days.
 
 ## Other rules
 - Any full day means "at least this many", however long it was full.
@@ -30,7 +37,7 @@ None.
 - A site with an estimate for some sizes, and a lower bound for others, ranks by their sum.
 - Demand goes by the parcel's size where the log gives it, and else by the compartment's.
 - A compartment whose first event is a pickup held a parcel from before the log. One with no events
-  is taken to be empty throughout. Any other pickup from an empty compartment is rejected.
+  is taken to hold no parcel throughout. Any other pickup from an empty compartment is rejected.
 - Events at the same instant are taken in whichever order is possible, and being full for no time
   at all doesn't count. If all of a compartment's events are such pairs, it was empty between them.
 - An unlisted compartment or size, a compartment that's listed twice, a parcel that's larger than
@@ -42,14 +49,24 @@ None.
 - A local time that the clocks skip is moved forward.
 - A day begins when the clocks first show its date. If they then go back across midnight, the
   repeated time belongs to the new day. A date that they skip isn't one of a site's days.
-- A site's days run from its first event to the end of the period, and all its compartments count
-  for all of them. A site with no events by then has no days, and gets only a lower bound of 0.
+- A site's days run from its first event to the end of the period, apart from those on which it's
+  closed. A site with no events by then has no days, and gets only a lower bound of 0. It reads
+  `no events` even if it's closed too.
+- An outage's bare date is written as `--from` is, like 2026-03-09. A row whose four cells are all
+  blank puts every compartment out of service for good.
+- The outages are checked after the compartments and before the log. A deposit into a compartment
+  that's both full and out of service is rejected as out of service.
+- A parcel in a compartment that's out of service still fills it, when outage days are counted.
 - A period of more than 7,305 dates is refused, after the files are checked and before any warning.
   A date that the clocks skip counts toward that.
 - A site's silence gets a warning if it holds seven or more of the period's dates on which another
-  site has an event. They needn't be in a row. A site with no events gets no warning.
+  site has an event and it isn't closed. They needn't be in a row. A site with no events gets no
+  warning. A pickup on a closed day is an event, and so ends a silence.
+- A date is left out of a silence of the whole log only if every listed site is closed on it, even
+  one with no events yet. No site is closed on a date that the clocks skip.
 - A site's unused compartments get a warning if, without them, a size would go from no full days to
   seven or more. That's any size that would still have a row in the report, even by its parcels alone.
+  The site keeps the same days for this, and the warning also names those that have outages.
 - The warnings about the whole log come first, by date. Each site's follow, by its name's code
   points: its silences by date, and then its unused compartments.
 - A site has a row for each size that it has compartments of, or received parcels of.
