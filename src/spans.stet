@@ -58,3 +58,47 @@ pub fn intersect(a: [Span], b: [Span]) -> List<Span> {
 
   both
 }
+
+// The spans are in order, none is empty, and there's a gap between each and the next.
+pub spec fn are_apart(spans: [Span]) -> Bool {
+  (every span in spans { span.from < span.to }) and every later in 0..spans.size {
+    every earlier in 0..later { spans[earlier].to < spans[later].from }
+  }
+}
+
+// Returns the times that are in any of the spans, which may overlap or touch, in any order.
+pub fn merge(spans: [Span]) -> List<Span> {
+  claim are_apart(result)
+  claim every time: Moment { covers(result, time) == covers(spans, time) }
+
+  var merged = List<Span>()
+  for span in spans.sorted_by(span => span.from) {
+    if span.to <= span.from { continue }
+    if edit merged.last() is some(last) and span.from <= last.to {
+      last.to = max(last.to, span.to)
+    } else {
+      merged.push(span)
+    }
+  }
+
+  merged
+}
+
+// Returns the span that `time` is in.
+pub fn find(spans: [Span], time: Moment) -> Span? {
+  proved require are_apart(spans)
+  claim (result is not none) == covers(spans, time)
+  claim if result is some(span) { spans.has(span) and span.has(time) }
+
+  next = try spans.get(spans.partition_point(span => span.to <= time))
+  if next.from <= time { next } else { none }
+}
+
+pub fn covers_all(spans: [Span], whole: Span) -> Bool {
+  proved require are_apart(spans), whole.from < whole.to
+  claim result == every time: Moment {
+    if whole.has(time) { covers(spans, time) }
+  }
+
+  find(spans, whole.from) is some(span) and whole.to <= span.to
+}
