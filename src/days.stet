@@ -100,7 +100,7 @@ pub proof fn no_moment_is_missed(first: time.Date, last: time.Date, local: zone.
   }
 }
 
-fn end_of_day(date: time.Date, local: zone.Zone) -> Moment {
+pub fn end_of_day(date: time.Date, local: zone.Zone) -> Moment {
   if date.plus_days(1) is some(next) { local.start_of_day(next) } else { spans.far_ahead }
 }
 

@@ -11,7 +11,7 @@ import unicode
 import ./days { Day }
 import ./period { Period, Silence }
 import ./ranking
-import ./records { CompartmentRow, EventRow, Records, Rejection, Site }
+import ./records { CompartmentRow, EventRow, OutageRow, Records, Rejection, Site }
 import ./report
 import ./unused
 
@@ -19,6 +19,7 @@ import ./unused
 data Options {
   compartments: cli.File,  // a CSV file with the columns site, compartment and size
   events: cli.File,  // a CSV file with time, site, compartment, event and, optionally, parcel_size
+  outages: cli.File?,  // a CSV file with site, compartment, from and to, for doors out of service
   sizes: Text = "XS,S,M,L,XL",  // the names of the sizes, smallest first
   zone: Text = "UTC",  // the sites' time zone, such as Europe/Paris
   from: time.Date?,  // the first day to analyze (the log's first by default)
@@ -29,6 +30,7 @@ data Options {
 Options is cli.Cli {
   compartments as "COMPARTMENTS",
   events as "EVENTS",
+  outages as "--outages FILE",
   sizes as "--sizes NAMES",
   zone as "--zone ZONE",
   from as "--from DATE",
@@ -149,6 +151,10 @@ fn run(options: Options) {
 
   var read = Records(size_names, local)
   read_rows<CompartmentRow>(options.compartments, (row, line) => read.add_compartment(row, line))
+  if options.outages is some(file) {
+    read_rows<OutageRow>(file, (row, line) => read.add_outage(row, line))
+  }
+
   read_rows<EventRow>(options.events, (row, line) => read.add_event(row, line))
   dates = read.event_dates()
   sites = read.into_sites() catch rejection { fail rejected(options.events, rejection) }

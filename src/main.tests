@@ -748,6 +748,102 @@ test "a rejected file exits with 1, however long its period" with scenarios {
   })
 }
 
+fn run_outages(rows: Str, options: Str = "") -> CommandResult {
+  write_file("outages", "site,compartment,from,to\n{rows}")
+  run_command("doors log --outages outages {options}".trim())
+}
+
+fn bad_outage(line: Int, message: Str) -> CommandResult {
+  refusal(1, "outages: line {line}: {message}")
+}
+
+test "an outage of something that isn't listed is rejected" with scenarios {
+  with_tool(() => {
+    expect run_outages("Depot,1,,\nMall,{each("", "1")},,")
+      == bad_outage(3, `site "Mall" isn't in the compartments file`)
+    expect run_outages("Depot,2,,")
+      == bad_outage(2, `compartment "2" at "Depot" isn't in the compartments file`)
+    expect run_outages(",1,,") == bad_outage(2, `compartment "1" needs a site`)
+  })
+}
+
+test "an outage with an unreadable time is rejected" with scenarios {
+  with_tool(() => {
+    text = each("soon", "2026-02-30", "2026-03-04 10", "2026-03-04 25:00", "04/03/2026")
+    expect run_outages(each("Depot,1,{text},", "Depot,1,,{text}")) == bad_outage(
+      2,
+      "\"{text}\" isn't a date or a time, such as 2026-03-02 or 2026-03-02T14:05:00Z",
+    )
+  })
+}
+
+test "an outages file needs its columns, and has to be readable" with scenarios {
+  with_tool(() => {
+    write_file("outages", "site,compartment,from\nDepot,1,")
+    expect run_command("doors log --outages outages")
+      == bad_outage(2, "column to: there's no column with this name")
+    expect run_command("doors log --outages x") == refusal(2, `"x": no such file or folder`)
+  })
+}
+
+const two_small = Column { site: "Station", size: "S", doors: 2, deposits: "1 2 1 1" }
+
+test "an outage that doesn't end after it begins is rejected" with scenarios {
+  with_tool(() => {
+    write_columns([two_small])
+    ends = each(
+      "2026-03-05 09:00,2026-03-05 09:00",
+      "2026-03-05 09:00,2026-03-05T09:30+01:00",
+      "2026-03-05,2026-03-05 00:00",
+      "2026-03-05,2026-03-04",
+    )
+    expect run_outages("Station,S2,2026-03-04,2026-03-04\nStation,S2,{ends}\n")
+      == bad_outage(3, "the outage doesn't end after it begins")
+  })
+}
+
+// Station's second door takes its one parcel at 10:00 on 3 March.
+const into_outage = refusal(
+  1,
+  `log: line 10: this deposit is into compartment "S2" at "Station", which is out of service`,
+)
+
+test "a deposit into a door that's out of service is rejected, in any period" with scenarios {
+  with_tool(() => {
+    write_columns([two_small])
+    ends = each("2026-03-02,2026-03-03", "2026-03-03 10:00,", ",2026-03-03 10:01", ",9999-12-31")
+    expect run_outages("Station,S2,{ends}\n", each("", "--from 2026-03-04", "--to 2026-03-02"))
+      == into_outage
+  })
+}
+
+test "a deposit is rejected while its whole site, or every site, is out" with scenarios {
+  with_tool(() => {
+    expect run_outages(each("Market,,,", ",,2026-03-02 10:00,2026-03-02 11:00")) == refusal(
+      1,
+      `log: line 3: this deposit is into compartment "1" at "Market", which is out of service`,
+    )
+    expect run_outages(",,,").stderr.contains("out of service")
+  })
+}
+
+test "a deposit may come as an outage ends, and a pickup during one" with scenarios {
+  with_tool(() => {
+    write_columns([two_small])
+    expect run_outages("Station,S2,,2026-03-03 10:00\nStation,S2,2026-03-03 10:01,").exit_code == 0
+  })
+}
+
+test "an outage's dates and local times go by the zone" with scenarios {
+  with_tool(() => {
+    // In Auckland, Library's deposit is at midnight, as 3 March begins.
+    zone = "--zone Pacific/Auckland"
+    expect run_outages("Library,1,,{each("2026-03-02", "2026-03-03 00:00")}", zone).exit_code == 0
+    expect run_outages("Library,1,2026-03-03,", zone).exit_code == 1
+    expect run_outages("Library,1,2026-03-03,").exit_code == 0
+  })
+}
+
 // The rest compares the command with a model of two sites, written from the spec. Time moves in
 // ticks of 12 hours, so events often tie, or fall on midnight.
 table Door | site: Str | size: Int {

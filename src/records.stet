@@ -1,4 +1,4 @@
-// Checks the rows of the planner's two files, and gathers them into sites.
+// Checks the rows of the planner's files, and gathers them into sites.
 import csv
 import time
 import unicode
@@ -6,6 +6,7 @@ import zone
 import ./days
 import ./occupancy { Compartment }
 import ./period
+import ./spans { Span, are_apart, covers, far_ahead, long_ago }
 import ./stays { Event }
 
 pub data CompartmentRow { site: Text, compartment: Text, size: Text }
@@ -13,6 +14,9 @@ pub CompartmentRow is csv.Csv
 
 pub data EventRow { time: Text, site: Text, compartment: Text, event: Text, parcel_size: Text? }
 pub EventRow is csv.Csv
+
+pub data OutageRow { site: Text, compartment: Text, from: Text, to: Text }
+pub OutageRow is csv.Csv
 
 // Why a file can't be used, and the line that shows it.
 pub data Rejection { line: Int, message: Text }
@@ -56,13 +60,19 @@ pub fn Site.without_unused(self) -> Site {
   Site { ..self, compartments: @compartments.filter(compartment => not compartment.is_unused()) }
 }
 
-type CompartmentLog { size: Size, deposits: List<Event> = [], pickups: List<Event> = [] }
+type CompartmentLog {
+  size: Size,
+  deposits: List<Event> = [],
+  pickups: List<Event> = [],
+  outages: List<Span> = [],  // from the rows that name it
+}
 
 type SiteLog {
   compartments: Map<Text, CompartmentLog> = Map(),
   deposits: List<List<Moment>>,
   first_event: Moment? = none,
   dates: Set<time.Date> = Set(),  // the local dates that have an event
+  outages: List<Span> = [],       // of the whole site
 }
   claim none_is_before(@deposits, @first_event)
 
@@ -79,6 +89,7 @@ pub type Records {
   size_names: List<Text>,  // smallest first
   local: zone.Zone,
   sites: Map<Text, SiteLog> = Map(),
+  outages: List<Span> = [],  // of every site
 }
 
 pub fn Records.new(take size_names: List<Text>, take local: zone.Zone) -> Records {
@@ -100,6 +111,37 @@ pub fn Records.add_compartment(edit self, row: CompartmentRow, line: Int) {
   site.compartments[row.compartment] = CompartmentLog { size }
 }
 
+pub fn Records.add_outage(edit self, row: OutageRow, line: Int) {
+  outage = Span {
+    from: @start_of(row.from) else fail unreadable(row.from, line),
+    to: @end_of(row.to) else fail unreadable(row.to, line),
+  }
+
+  if outage.to <= outage.from {
+    fail Rejection { line, message: "the outage doesn't end after it begins" }
+  }
+
+  if row.site.is_empty() {
+    if not row.compartment.is_empty() {
+      fail Rejection { line, message: "compartment \"{row.compartment}\" needs a site" }
+    }
+
+    @outages.push(outage)
+    return
+  }
+
+  edit site = @sites.get(row.site)
+    else fail Rejection { line, message: "site \"{row.site}\" isn't in the compartments file" }
+  if row.compartment.is_empty() {
+    site.outages.push(outage)
+    return
+  }
+
+  edit compartment =
+    site.compartments.get(row.compartment) else fail unlisted(row.site, row.compartment, line)
+  compartment.outages.push(outage)
+}
+
 pub fn Records.add_event(edit self, row: EventRow, line: Int) {
   (moment, date) = @time_of(row.time) else fail Rejection {
     line,
@@ -107,8 +149,9 @@ pub fn Records.add_event(edit self, row: EventRow, line: Int) {
   }
 
   stated_size = if row.parcel_size is some(name) { some(@size_named(name, line)) } else { none }
-  edit site = @sites.get(row.site) else fail unlisted(row, line)
-  edit compartment = site.compartments.get(row.compartment) else fail unlisted(row, line)
+  edit site = @sites.get(row.site) else fail unlisted(row.site, row.compartment, line)
+  edit compartment =
+    site.compartments.get(row.compartment) else fail unlisted(row.site, row.compartment, line)
   parcel_size = stated_size else compartment.size
   if parcel_size > compartment.size {
     fail Rejection {
@@ -140,9 +183,10 @@ pub fn Records.event_dates(self) -> List<time.Date> {
 pub fn Records.into_sites(take self) -> List<Site> {
   var sites = List<Site>()
   for name, edit log in @sites {
+    shut = spans.merge(log.outages + @outages)
     var compartments = List<Compartment>()
     for label, edit compartment in log.compartments {
-      compartments.push(compartment.rebuild(name, label))
+      compartments.push(compartment.rebuild(name, label, shut))
     }
 
     deposits = replace(edit log.deposits, [])
@@ -153,8 +197,10 @@ pub fn Records.into_sites(take self) -> List<Site> {
   sites
 }
 
-// Uses up the events, to free their memory.
-fn CompartmentLog.rebuild(edit self, site: Str, label: Str) -> Compartment {
+// Uses up the events, to free their memory. `shut` has the outages of the whole site.
+fn CompartmentLog.rebuild(edit self, site: Str, label: Str, shut: [Span]) -> Compartment {
+  proved require are_apart(shut)
+
   // The compartment keeps its size, and none of its events is dropped.
   claim if succeeds {
     result.size == old @size
@@ -171,9 +217,24 @@ fn CompartmentLog.rebuild(edit self, site: Str, label: Str) -> Compartment {
     result.name == label and result.is_unused() == (old @deposits.size + old @pickups.size == 0)
   }
 
+  // No parcel went in while it was out of service.
+  claim if succeeds {
+    every event in old @deposits {
+      not covers(shut, event.time) and not covers(old @outages, event.time)
+    }
+  }
+
   var deposits = replace(edit @deposits, []), pickups = replace(edit @pickups, [])
   deposits.sort_by(event => event.time)
   pickups.sort_by(event => event.time)
+  outages = spans.merge(@outages)
+  if deposits.first_where(event => is_out(outages, shut, event.time)) is some(event) {
+    fail Rejection {
+      line: event.line,
+      message: "this deposit is into {describe(site, label)}, which is out of service",
+    }
+  }
+
   held = stays.pair(deposits, pickups) catch conflict {
     fail match conflict {
       :two_parcels(event) => Rejection {
@@ -188,6 +249,13 @@ fn CompartmentLog.rebuild(edit self, site: Str, label: Str) -> Compartment {
   }
 
   Compartment(label, @size, held)
+}
+
+fn is_out(own: [Span], shut: [Span], moment: Moment) -> Bool {
+  proved require are_apart(own), are_apart(shut)
+  claim result == (covers(own, moment) or covers(shut, moment))
+
+  spans.find(own, moment) is not none or spans.find(shut, moment) is not none
 }
 
 fn Records.size_named(self, name: Str, line: Int) -> Size {
@@ -209,11 +277,28 @@ fn Records.time_of(self, text: Str) -> (Moment, time.Date)? {
   (moment, try days.date_at(moment, @local))
 }
 
-fn unlisted(row: EventRow, line: Int) -> Rejection {
+// An outage includes the whole of a bare date, at either end.
+fn Records.start_of(self, text: Str) -> Moment? {
+  if text.is_empty() { return long_ago }
+  if time.Date.parse(text) is some(date) { return @local.start_of_day(date) }
+  (try @time_of(text)).0
+}
+
+fn Records.end_of(self, text: Str) -> Moment? {
+  if text.is_empty() { return far_ahead }
+  if time.Date.parse(text) is some(date) { return days.end_of_day(date, @local) }
+  (try @time_of(text)).0
+}
+
+fn unreadable(text: Str, line: Int) -> Rejection {
   Rejection {
     line,
-    message: "{describe(row.site, row.compartment)} isn't in the compartments file",
+    message: "\"{text}\" isn't a date or a time, such as 2026-03-02 or 2026-03-02T14:05:00Z",
   }
+}
+
+fn unlisted(site: Str, compartment: Str, line: Int) -> Rejection {
+  Rejection { line, message: "{describe(site, compartment)} isn't in the compartments file" }
 }
 
 fn describe(site: Str, compartment: Str) -> Text { "compartment \"{compartment}\" at \"{site}\"" }
