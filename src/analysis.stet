@@ -171,6 +171,6 @@ fn observe(site: Site, size: Size, calendar: [Day]) -> List<Observation> {
   claim result.sum(day => day.deposits)
     == site.deposits[size].count(moment => is_during(calendar, moment))
 
-  unavailable = occupancy.unavailable_spans(site.compartments, size)
+  unavailable = occupancy.unavailable_spans(site.compartments, site.closures, size)
   days.observe(days_in_service(site, calendar), site.deposits[size], unavailable)
 }

@@ -16,7 +16,7 @@ pub spec fn has_size(site: Site, size: Size) -> Bool {
 
 pub spec fn was_full(site: Site, size: Size, day: Day) -> Bool {
   any time: Moment {
-    day.span.has(time) and occupancy.is_unavailable(site.compartments, size, time)
+    day.span.has(time) and occupancy.is_unavailable(site.compartments, site.closures, size, time)
   }
 }
 

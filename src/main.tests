@@ -844,6 +844,63 @@ test "an outage's dates and local times go by the zone" with scenarios {
   })
 }
 
+const small_library = Column { ..two_small, site: "Library" }
+
+test "a door that's out of service no longer hides a site's losses" with scenarios {
+  with_tool(() => {
+    write_columns([
+      Column { ..two_small, deposits: "1 2 1 0 2 1 0 2 1 1 2 1" },
+      Column { ..two_small, size: "L", deposits: "0 1 0 0 1 1 0 1 0 0 1" },
+      Column { ..small_library, deposits: "1 1 0 1 1 0 0 1 0 1 1 0 1" },
+    ])
+    expect run_outages("Station,L2,,\n") == CommandResult {
+      stdout: """
+        2026-03-02 to 2026-03-14 (UTC)
+
+        Sites ranked for extra columns of doors
+        Rank  Site     Days  Seen  Lost  Lost a week  Worst size
+           1  Station    13    19  4.90         2.64  S
+           2  Library    13     8  0.00         0.00  none
+
+        Demand by size
+        Site     Size  Full days  Seen  Lost  Demand
+        Station  S          4/13    14  2.97   16.97
+        Station  L          5/13     5  1.93    6.93
+        Library  S          0/13     8  0.00    8.00
+
+        """,
+      stderr: unused_warning("Library", "S2"),
+    }
+  })
+}
+
+test "a door that's fitted later, or breaks with a parcel in it, isn't room" with scenarios {
+  with_tool(() => {
+    write_columns([
+      Column { ..two_small, doors: 3, deposits: "1 2 1 2 1 2 1 2 1 3 2 1 2 2" },
+      Column { ..small_library, deposits: "1 1 0 1 1 0 1 1 0 1 1 0 1 1" },
+    ])
+    outages = "Station,S3,,2026-03-11 10:00\nStation,S2,2026-03-12 12:00,2026-03-13\n"
+    expect run_outages(outages, "--csv") == CommandResult {
+      stdout: """
+        rank,site,size,days,full_days,seen,lost,demand,kind
+        1,Station,S,14,5,23,4.95,27.95,estimate
+        2,Library,S,14,0,10,0.00,10.00,estimate
+
+        """,
+      stderr: unused_warning("Library", "S2"),
+    }
+  })
+}
+
+test "a site that's shut for part of a day has a full day" with scenarios {
+  with_tool(() => {
+    write_columns([two_small])
+    outage = "{each("Station", "")},,2026-03-04 06:00,2026-03-04 09:00"
+    expect run_outages(outage, "--csv").stdout.contains("\n1,Station,S,4,2,5,")
+  })
+}
+
 // The rest compares the command with a model of two sites, written from the spec. Time moves in
 // ticks of 12 hours, so events often tie, or fall on midnight.
 table Door | site: Str | size: Int {

@@ -1,42 +1,89 @@
 // Finds when a site had no room for a parcel of a given size.
-import ./spans { Span, are_in_turn, covers, far_ahead, intersect, long_ago }
+import ./spans { Span, are_apart, are_in_turn, covers, far_ahead, intersect, long_ago, merge }
 
 // A size is its position in the list of sizes, so 0 is the smallest.
 pub type Compartment {
   pub readonly name: Text,
   pub readonly size: Size,
   pub readonly stays: List<Span>,
+  pub readonly outages: List<Span>,  // its own, and not those of the whole site
 }
   // A compartment never holds two parcels.
   claim are_in_turn(@stays)
+  claim are_apart(@outages)
 
-pub fn Compartment.new(take name: Text, size: Size, take stays: List<Span>) -> Compartment {
-  proved require are_in_turn(stays)
+pub fn Compartment.new(
+  take name: Text,
+  size: Size,
+  take stays: List<Span>,
+  take outages: List<Span> = [],
+) -> Compartment {
+  proved require are_in_turn(stays), are_apart(outages)
 
-  Compartment { name, size, stays }
+  Compartment { name, size, stays, outages }
 }
 
 // Says that it has no event in the whole log, since each event begins or ends a stay.
 pub fn Compartment.is_unused(self) -> Bool { @stays.is_empty() }
 
-// A parcel fits any compartment of its own size or larger, so all of those have to be full.
-pub spec fn is_unavailable(compartments: [Compartment], size: Size, time: Moment) -> Bool {
-  long_ago <= time < far_ahead and every compartment in compartments {
-    compartment.size < size or covers(compartment.stays, time)
+// Returns the times when every compartment is out of service. `shut` has the whole site's outages.
+pub fn closures(compartments: [Compartment], shut: [Span]) -> List<Span> {
+  claim are_apart(result)
+  claim every time: Moment {
+    covers(result, time) == are_all_out(compartments, shut, time)
   }
+
+  var all_out: List<Span> = [Span { from: long_ago, to: far_ahead }]
+  for compartment in compartments { all_out = intersect(all_out, compartment.outages) }
+  merge(all_out + shut)
 }
 
-pub fn unavailable_spans(compartments: [Compartment], size: Size) -> List<Span> {
-  claim are_in_turn(result)
-  claim every span in result { span.from < span.to }
+pub spec fn are_all_out(compartments: [Compartment], shut: [Span], time: Moment) -> Bool {
+  covers(shut, time)
+    or (long_ago <= time < far_ahead
+      and every compartment in compartments { covers(compartment.outages, time) })
+}
+
+// A parcel fits any compartment of its own size or larger, so each of those has to be full or out
+// of service. During the site's closures, they're all out.
+pub spec fn is_unavailable(
+  compartments: [Compartment],
+  closed: [Span],
+  size: Size,
+  time: Moment,
+) -> Bool {
+  covers(closed, time)
+    or (long_ago <= time < far_ahead and every compartment in compartments {
+      compartment.size < size
+        or covers(compartment.stays, time)
+        or covers(compartment.outages, time)
+    })
+}
+
+pub fn unavailable_spans(compartments: [Compartment], closed: [Span], size: Size) -> List<Span> {
+  claim are_apart(result)
   claim every time: Moment {
-    covers(result, time) == is_unavailable(compartments, size, time)
+    covers(result, time) == is_unavailable(compartments, closed, size, time)
   }
 
-  var full: List<Span> = [Span { from: long_ago, to: far_ahead }]
+  var no_room: List<Span> = [Span { from: long_ago, to: far_ahead }]
   for compartment in compartments {
-    if compartment.size >= size { full = intersect(full, compartment.stays) }
+    if compartment.size >= size { no_room = compartment.without_room(no_room) }
   }
 
-  full
+  merge(no_room + closed)
+}
+
+// Returns those of the times at which it's full or out of service.
+fn Compartment.without_room(self, times: [Span]) -> List<Span> {
+  proved require are_in_turn(times)
+  claim are_in_turn(result)
+  claim every time: Moment {
+    covers(result, time)
+      == (covers(times, time) and (covers(@stays, time) or covers(@outages, time)))
+  }
+
+  // Most compartments have no outage, and merging would copy and sort their stays.
+  if @outages.is_empty() { return intersect(times, @stays) }
+  intersect(times, merge(@stays + @outages))
 }

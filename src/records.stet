@@ -25,10 +25,12 @@ pub data Rejection { line: Int, message: Text }
 pub type Site {
   pub readonly name: Text,
   pub readonly compartments: List<Compartment>,
+  pub readonly closures: List<Span>,          // when all its compartments are out of service
   pub readonly deposits: List<List<Moment>>,  // for each parcel size
   pub readonly first_event: Moment?,
   pub readonly event_dates: List<time.Date>,
 }
+  claim are_apart(@closures)
   claim period.are_in_order(@event_dates)
   claim every times in @deposits { days.are_in_order(times) }
   claim none_is_before(@deposits, @first_event)
@@ -40,19 +42,25 @@ spec fn none_is_before(deposits: [List<Moment>], first_event: Moment?) -> Bool {
   }
 }
 
+// `shut` has the outages of the whole site.
 pub fn Site.new(
   take name: Text,
   take compartments: List<Compartment>,
   take deposits: List<List<Moment>>,
   first_event: Moment?,
   event_dates: [time.Date],
+  shut: [Span] = [],
 ) -> Site {
   proved require none_is_before(deposits, first_event)
   claim result.deposits.size == (old deposits).size
     and every size, times in old deposits { is_permutation(result.deposits[size], times) }
+  claim every moment: Moment {
+    covers(result.closures, moment) == occupancy.are_all_out(result.compartments, shut, moment)
+  }
 
   for edit times in deposits { times.sort() }
-  Site { name, compartments, deposits, first_event, event_dates: event_dates.sorted() }
+  closures = occupancy.closures(compartments, shut)
+  Site { name, compartments, closures, deposits, first_event, event_dates: event_dates.sorted() }
 }
 
 // Returns the site as it would be if the file left out its unused compartments.
@@ -183,14 +191,14 @@ pub fn Records.event_dates(self) -> List<time.Date> {
 pub fn Records.into_sites(take self) -> List<Site> {
   var sites = List<Site>()
   for name, edit log in @sites {
-    shut = spans.merge(log.outages + @outages)
+    shut = spans.merge(log.outages + copy @outages)
     var compartments = List<Compartment>()
     for label, edit compartment in log.compartments {
       compartments.push(compartment.rebuild(name, label, shut))
     }
 
     deposits = replace(edit log.deposits, [])
-    sites.push(Site(name, compartments, deposits, log.first_event, log.dates.keys()))
+    sites.push(Site(name, compartments, deposits, log.first_event, log.dates.keys(), shut))
   }
 
   sites.sort_by(site => site.name[..])
@@ -217,7 +225,13 @@ fn CompartmentLog.rebuild(edit self, site: Str, label: Str, shut: [Span]) -> Com
     result.name == label and result.is_unused() == (old @deposits.size + old @pickups.size == 0)
   }
 
-  // No parcel went in while it was out of service.
+  // It keeps its outages, and no parcel went in while it was out of service.
+  claim if succeeds {
+    every moment: Moment {
+      covers(result.outages, moment) == covers(old @outages, moment)
+    }
+  }
+
   claim if succeeds {
     every event in old @deposits {
       not covers(shut, event.time) and not covers(old @outages, event.time)
@@ -248,7 +262,7 @@ fn CompartmentLog.rebuild(edit self, site: Str, label: Str, shut: [Span]) -> Com
     }
   }
 
-  Compartment(label, @size, held)
+  Compartment(label, @size, held, outages)
 }
 
 fn is_out(own: [Span], shut: [Span], moment: Moment) -> Bool {

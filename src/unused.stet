@@ -28,7 +28,7 @@ spec fn keeps_row(site: Site, size: Size) -> Bool {
 spec fn would_be_full(site: Site, size: Size, day: Day) -> Bool {
   used = site.compartments.filter(compartment => compartment.stays.size > 0)
   any time: Moment {
-    day.span.has(time) and occupancy.is_unavailable(used, size, time)
+    day.span.has(time) and occupancy.is_unavailable(used, site.closures, size, time)
   }
 }
 
