@@ -7,7 +7,7 @@ import ./model { Rates }
 import ./occupancy
 import ./records { Site }
 
-pub data SizeEstimate { size: Size, estimate: Estimate, always_filled: Bool }
+pub data SizeEstimate { size: Size, estimate: Estimate, always_filled: Bool, outage_days: Size }
 
 pub data SiteEstimate {
   name: Text,
@@ -37,6 +37,7 @@ pub spec fn SizeEstimate.is_true_of(self, site: Site, calendar: [Day]) -> Bool {
   @size < site.deposits.size
     and found.seen == site.deposits[@size].count(moment => is_during(calendar, moment))
     and found.full_days == served.count(day => facts.was_full(site, @size, day))
+    and @outage_days == served.count(day => facts.is_outage_day(site, @size, day))
     and @always_filled == facts.always_filled(site, @size, calendar)
     and (if found.full_days == 0 {
       found.lost == 0 and found.is_lower_bound == served.is_empty()
@@ -135,7 +136,24 @@ fn estimate_size(
 
   // The fit takes room on a weekday without deliveries for a sign that nobody wants this size.
   if always_filled { found.is_lower_bound = true }
-  SizeEstimate { size, estimate: found, always_filled }
+  SizeEstimate {
+    size,
+    estimate: found,
+    always_filled,
+    outage_days: outage_days(site, size, calendar),
+  }
+}
+
+fn outage_days(site: Site, size: Size, calendar: [Day]) -> Size {
+  proved require are_consecutive(calendar)
+  claim result == facts.days_of(site, calendar).count(day => facts.is_outage_day(site, size, day))
+
+  if not site.has_outages() { return 0 }
+  unavailable = occupancy.unavailable_spans(site.compartments, site.closures, size)
+  filled = occupancy.filled_spans(site.compartments, size)
+  days_in_service(site, calendar).count(day => {
+    days.overlaps(unavailable, day.span) and not days.overlaps(filled, day.span)
+  })
 }
 
 pub fn full_days(site: Site, size: Size, calendar: [Day]) -> Size {

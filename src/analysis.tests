@@ -26,11 +26,13 @@ test "a site has an estimate for each size that it has or received" {
       size: 0,
       estimate: Estimate { full_days: 1, seen: 1, lost: 0.39, is_lower_bound: false },
       always_filled: false,
+      outage_days: 0,
     },
     SizeEstimate {
       size: 1,
       estimate: Estimate { full_days: 1, seen: 0, lost: 0, is_lower_bound: false },
       always_filled: false,
+      outage_days: 0,
     },
   ]
 }

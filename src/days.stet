@@ -199,7 +199,7 @@ fn count_in(times: [Moment], day: Span) -> Size {
   times[earlier..].partition_point(moment => moment < day.to)
 }
 
-fn overlaps(unavailable: [Span], day: Span) -> Bool {
+pub fn overlaps(unavailable: [Span], day: Span) -> Bool {
   proved require are_in_turn(unavailable), every span in unavailable { span.from < span.to }
   proved require day.from < day.to
   claim result == any time: Moment { day.has(time) and covers(unavailable, time) }

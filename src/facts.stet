@@ -20,6 +20,13 @@ pub spec fn was_full(site: Site, size: Size, day: Day) -> Bool {
   }
 }
 
+// An outage day is a full day on which parcels alone never made the size unavailable.
+pub spec fn is_outage_day(site: Site, size: Size, day: Day) -> Bool {
+  was_full(site, size, day) and not any time: Moment {
+    day.span.has(time) and occupancy.is_filled(site.compartments, size, time)
+  }
+}
+
 pub spec fn deposits_on(site: Site, size: Size, day: Day) -> Int {
   if site.deposits.get(size) is some(times) { times.count(time => day.span.has(time)) } else { 0 }
 }

@@ -167,10 +167,12 @@ fn run(options: Options) {
   }
 
   ranked = ranking.rank_sites(sites, size_names.size, calendar)
+  has_outages = options.outages is not none
   output = if options.csv {
-    report.as_csv(ranked, size_names)
+    report.as_csv(ranked, size_names, has_outages)
   } else {
-    "{chosen.first} to {chosen.last} ({options.zone})\n\n{report.as_tables(ranked, size_names)}"
+    tables = report.as_tables(ranked, size_names, has_outages)
+    "{chosen.first} to {chosen.last} ({options.zone})\n\n{tables}"
   }
 
   io.with_stdout(printer => printer(output)) catch e {

@@ -863,10 +863,10 @@ test "a door that's out of service no longer hides a site's losses" with scenari
            2  Library    13     8  0.00         0.00  none
 
         Demand by size
-        Site     Size  Full days  Seen  Lost  Demand
-        Station  S          4/13    14  2.97   16.97
-        Station  L          5/13     5  1.93    6.93
-        Library  S          0/13     8  0.00    8.00
+        Site     Size  Full days  Seen  Lost  Demand  Outage days
+        Station  S          4/13    14  2.97   16.97            4
+        Station  L          5/13     5  1.93    6.93            5
+        Library  S          0/13     8  0.00    8.00            0
 
         """,
       stderr: unused_warning("Library", "S2"),
@@ -883,9 +883,9 @@ test "a door that's fitted later, or breaks with a parcel in it, isn't room" wit
     outages = "Station,S3,,2026-03-11 10:00\nStation,S2,2026-03-12 12:00,2026-03-13\n"
     expect run_outages(outages, "--csv") == CommandResult {
       stdout: """
-        rank,site,size,days,full_days,seen,lost,demand,kind
-        1,Station,S,14,5,23,4.95,27.95,estimate
-        2,Library,S,14,0,10,0.00,10.00,estimate
+        rank,site,size,days,full_days,seen,lost,demand,kind,outage_days
+        1,Station,S,14,5,23,4.95,27.95,estimate,4
+        2,Library,S,14,0,10,0.00,10.00,estimate,0
 
         """,
       stderr: unused_warning("Library", "S2"),
@@ -898,6 +898,27 @@ test "a site that's shut for part of a day has a full day" with scenarios {
     write_columns([two_small])
     outage = "{each("Station", "")},,2026-03-04 06:00,2026-03-04 09:00"
     expect run_outages(outage, "--csv").stdout.contains("\n1,Station,S,4,2,5,")
+  })
+}
+
+test "a day that parcels filled too, however briefly, isn't an outage day" with scenarios {
+  with_tool(() => {
+    write_columns([two_small])
+    expect run_outages("Station,,2026-03-03 10:01,2026-03-04 00:00", "--csv").stdout
+      .ends_with(",Station,S,4,1,5,0.00,5.00,lower_bound,0\n")
+    expect run_outages("Station,,2026-03-03 10:01,2026-03-04 00:01", "--csv").stdout
+      .ends_with(",Station,S,4,2,5,0.00,5.00,lower_bound,1\n")
+  })
+}
+
+test "an outages file with no rows only adds the column" with scenarios {
+  with_tool(() => {
+    plain = run_command("doors log --csv")
+    rows = plain.stdout.lines()
+    expect run_outages("", "--csv") == CommandResult {
+      stdout: "{rows[0]},outage_days\n{rows[1..].map(row => "{row},0\n").join("")}",
+      stderr: plain.stderr,
+    }
   })
 }
 

@@ -87,3 +87,23 @@ fn Compartment.without_room(self, times: [Span]) -> List<Span> {
   if @outages.is_empty() { return intersect(times, @stays) }
   intersect(times, merge(@stays + @outages))
 }
+
+// Says that parcels alone made the size unavailable, whatever was out of service.
+pub spec fn is_filled(compartments: [Compartment], size: Size, time: Moment) -> Bool {
+  long_ago <= time < far_ahead and every compartment in compartments {
+    compartment.size < size or covers(compartment.stays, time)
+  }
+}
+
+pub fn filled_spans(compartments: [Compartment], size: Size) -> List<Span> {
+  claim are_in_turn(result)
+  claim every span in result { span.from < span.to }
+  claim every time: Moment { covers(result, time) == is_filled(compartments, size, time) }
+
+  var full: List<Span> = [Span { from: long_ago, to: far_ahead }]
+  for compartment in compartments {
+    if compartment.size >= size { full = intersect(full, compartment.stays) }
+  }
+
+  full
+}

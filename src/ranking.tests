@@ -6,7 +6,7 @@ fn site(name: Str, days: Size, seen: Size, sizes: [(Size, Parcels)]) -> Standing
   for size, (full_days, lost) in sizes {
     found = Estimate { full_days, seen, lost, is_lower_bound: full_days == days }
     always_filled = days > 0 and full_days == days
-    estimates.push(SizeEstimate { size, estimate: found, always_filled })
+    estimates.push(SizeEstimate { size, estimate: found, always_filled, outage_days: 0 })
   }
 
   Standing.of(SiteEstimate { name, days, sizes: estimates })
@@ -29,7 +29,7 @@ test "sites that always filled come first, and then the rest by their weekly los
 
 fn too_full(name: Str, seen: Size, lost: Parcels) -> Standing {
   found = Estimate { full_days: 24, seen, lost, is_lower_bound: true }
-  only_size = SizeEstimate { size: 0, estimate: found, always_filled: false }
+  only_size = SizeEstimate { size: 0, estimate: found, always_filled: false, outage_days: 0 }
   Standing.of(SiteEstimate { name, days: 28, sizes: [only_size] })
 }
 

@@ -63,6 +63,10 @@ pub fn Site.new(
   Site { name, compartments, closures, deposits, first_event, event_dates: event_dates.sorted() }
 }
 
+pub fn Site.has_outages(self) -> Bool {
+  @closures.size > 0 or @compartments.any(compartment => compartment.outages.size > 0)
+}
+
 // Returns the site as it would be if the file left out its unused compartments.
 pub fn Site.without_unused(self) -> Site {
   Site { ..self, compartments: @compartments.filter(compartment => not compartment.is_unused()) }

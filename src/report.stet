@@ -9,9 +9,9 @@ const lower_bound_note = """
   nothing is counted as lost on them, and the true figure may be far higher.
   """
 
-pub fn as_tables(ranked: [Standing], size_names: [Text]) -> Text {
+pub fn as_tables(ranked: [Standing], size_names: [Text], has_outages: Bool) -> Text {
   var text = "Sites ranked for extra columns of doors\n{ranking_table(ranked, size_names)}"
-  text.add("\nDemand by size\n{size_table(ranked, size_names)}")
+  text.add("\nDemand by size\n{size_table(ranked, size_names, has_outages)}")
   if ranked.any(standing => standing.total.is_lower_bound) { text.add("\n{lower_bound_note}\n") }
   text
 }
@@ -43,22 +43,26 @@ fn advice(standing: Standing, size_names: [Text]) -> Text {
   size_names[size]
 }
 
-fn size_table(ranked: [Standing], size_names: [Text]) -> Text {
+fn size_table(ranked: [Standing], size_names: [Text], has_outages: Bool) -> Text {
   var rows: List<List<Text>> = [["Site", "Size", "Full days", "Seen", "Lost", "Demand"]]
+  if has_outages { rows[0].push("Outage days") }
   for standing in ranked {
     for part in standing.site.sizes {
-      rows.push([
+      var row: List<Text> = [
         standing.site.name,
         size_names[part.size],
         "{part.estimate.full_days}/{standing.site.days}",
         "{part.estimate.seen}",
         figure(part.estimate.lost, part.estimate),
         figure(part.estimate.demand(), part.estimate),
-      ])
+      ]
+
+      if has_outages { row.push("{part.outage_days}") }
+      rows.push(row)
     }
   }
 
-  unicode.format_table(rows, [:left, :left, :right, :right, :right, :right])
+  unicode.format_table(rows, [:left, :left, :right, :right, :right, :right, :right])
 }
 
 fn figure(parcels: Parcels, source: Estimate) -> Text {
@@ -66,12 +70,16 @@ fn figure(parcels: Parcels, source: Estimate) -> Text {
 }
 
 // Has one row for each site and size, in the order of the ranking.
-pub fn as_csv(ranked: [Standing], size_names: [Text]) -> Text {
+pub fn as_csv(ranked: [Standing], size_names: [Text], has_outages: Bool) -> Text {
   var writer = csv.Writer.for_people(',', line_ending: :lf)
-  writer.write_row(["rank", "site", "size", "days", "full_days", "seen", "lost", "demand", "kind"])
+  var header: List<Text> = [
+    "rank", "site", "size", "days", "full_days", "seen", "lost", "demand", "kind",
+  ]
+  if has_outages { header.push("outage_days") }
+  writer.write_row(header)
   for index, standing in ranked {
     for part in standing.site.sizes {
-      writer.write_row([
+      var row: List<Text> = [
         "{index + 1}",
         standing.site.name,
         size_names[part.size],
@@ -81,7 +89,10 @@ pub fn as_csv(ranked: [Standing], size_names: [Text]) -> Text {
         "{part.estimate.lost}",
         "{part.estimate.demand()}",
         if part.estimate.is_lower_bound { "lower_bound" } else { "estimate" },
-      ])
+      ]
+
+      if has_outages { row.push("{part.outage_days}") }
+      writer.write_row(row)
     }
   }
 
