@@ -12,6 +12,7 @@ pub data SizeEstimate { size: Size, estimate: Estimate, always_filled: Bool, out
 pub data SiteEstimate {
   name: Text,
   days: Size,
+  is_closed: Bool,            // on all the days that it would have had
   sizes: List<SizeEstimate>,  // smallest first
 } where sizes.size > 0
 
@@ -26,6 +27,7 @@ pub spec fn SiteEstimate.is_true_of(self, site: Site, calendar: [Day]) -> Bool {
 
   @name == site.name
     and @days == facts.days_of(site, calendar).size
+    and @is_closed == facts.is_closed_throughout(site, calendar)
     and has_each_size_once
     and every part in @sizes { part.is_true_of(site, calendar) }
 }
@@ -104,7 +106,8 @@ fn estimate_site(site: Site, rates: [Rates], calendar: [Day]) -> SiteEstimate {
     }
   }
 
-  SiteEstimate { name: site.name, days: served.size, sizes }
+  is_closed = served.is_empty() and not days_since_opening(site, calendar).is_empty()
+  SiteEstimate { name: site.name, days: served.size, is_closed, sizes }
 }
 
 fn estimate_size(
@@ -168,13 +171,21 @@ pub fn has_size(site: Site, size: Size) -> Bool {
   site.compartments.any(compartment => compartment.size == size) or site.deposits[size].size > 0
 }
 
-// Counting the days before a new site opened would make its demand look low.
-fn days_in_service(site: Site, calendar: [Day]) -> [Day] {
+// Counting the days before a new site opened, or those when it was closed, would make its demand
+// look low.
+fn days_in_service(site: Site, calendar: [Day]) -> List<Day> {
   proved require are_consecutive(calendar)
   claim result == facts.days_of(site, calendar)
+
+  days_since_opening(site, calendar).filter(day => not site.is_closed_on(day))
+}
+
+fn days_since_opening(site: Site, calendar: [Day]) -> [Day] {
+  proved require are_consecutive(calendar)
+  claim result == calendar.filter(day => facts.has_begun(site, day))
   claim are_consecutive(result)
 
-  // Leaving those days out loses no deposit.
+  // Leaving the earlier days out loses no deposit.
   claim every times in site.deposits {
     every moment in times { is_during(result, moment) == is_during(calendar, moment) }
   }

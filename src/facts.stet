@@ -3,10 +3,26 @@ import ./days { Day, Observation, Weekday }
 import ./model { Rates }
 import ./occupancy
 import ./records { Site }
+import ./spans { covers }
 
-// A site's days run from its first event to the end of the period.
+// A site's days run from its first event to the end of the period, apart from the closed ones.
 pub spec fn days_of(site: Site, calendar: [Day]) -> [Day] {
-  calendar.filter(day => site.first_event is some(first) and first < day.span.to)
+  calendar.filter(day => has_begun(site, day) and not is_closed(site, day))
+}
+
+pub spec fn has_begun(site: Site, day: Day) -> Bool {
+  site.first_event is some(first) and first < day.span.to
+}
+
+pub spec fn is_closed(site: Site, day: Day) -> Bool {
+  every time: Moment {
+    if day.span.has(time) { covers(site.closures, time) }
+  }
+}
+
+// Says that the site would have had days, but is closed on them all.
+pub spec fn is_closed_throughout(site: Site, calendar: [Day]) -> Bool {
+  days_of(site, calendar).is_empty() and any day in calendar { has_begun(site, day) }
 }
 
 pub spec fn has_size(site: Site, size: Size) -> Bool {

@@ -922,6 +922,124 @@ test "an outages file with no rows only adds the column" with scenarios {
   })
 }
 
+test "a site that has shut for good ranks by the days that it was open" with scenarios {
+  with_tool(() => {
+    write_columns([
+      Column { ..two_small, site: "Mall", deposits: "2 1 2 1 2 1 1" },
+      Column { ..two_small, deposits: "1 2 1 1 2 1 1 2 1 1 2 1 1 1" },
+      Column { ..small_library, deposits: "1 1 1 1 1 1 1 1 1 1 1 1 1 1" },
+    ])
+    expect run_outages("Mall,,2026-03-09,\n").stdout == """
+      2026-03-02 to 2026-03-15 (UTC)
+
+      Sites ranked for extra columns of doors
+      Rank  Site     Days  Seen  Lost  Lost a week  Worst size
+         1  Mall        7    10  3.30         3.30  S
+         2  Station    14    18  3.01         1.50  S
+         3  Library    14    14  0.00         0.00  none
+
+      Demand by size
+      Site     Size  Full days  Seen  Lost  Demand  Outage days
+      Mall     S           3/7    10  3.30   13.30            0
+      Station  S          4/14    18  3.01   21.01            0
+      Library  S          0/14    14  0.00   14.00            0
+
+      """
+  })
+}
+
+test "a holiday doesn't take the mark from a site that always filled" with scenarios {
+  with_tool(() => {
+    write_columns([
+      Column { site: "Kiosk", size: "S", doors: 1, deposits: "1 1 1 1 1 1 0 1 1 0 1 1 1" },
+      Column { ..two_small, deposits: "1 2 1 1 2 1 0 2 1 0 2 1 1" },
+    ])
+    expect run_outages(",,2026-03-11,2026-03-11\n") == CommandResult {
+      stdout: """
+        2026-03-02 to 2026-03-14 (UTC)
+
+        Sites ranked for extra columns of doors
+        Rank  Site     Days  Seen     Lost  Lost a week  Worst size
+           1  Kiosk      12    11  >= 0.00      >= 0.00  all (always filled)
+           2  Station    12    15     3.50         2.04  S
+
+        Demand by size
+        Site     Size  Full days  Seen     Lost    Demand  Outage days
+        Kiosk    S         11/12    11  >= 0.00  >= 11.00            0
+        Station  S          4/12    15     3.50     18.50            0
+
+        {lower_bound_note}
+
+        """,
+    }
+  })
+}
+
+test "any mix of rows closes a day, and a site that's closed on all reads so" with scenarios {
+  with_tool(() => {
+    write_columns([
+      Column { ..two_small, deposits: "1 1 0 1 1 1 1 1 1 1 1 1 1 1" },
+      Column { site: "Mall", size: "S", doors: 1, deposits: "" },
+      Column { site: "Annex", size: "S", doors: 1, deposits: "" },
+    ])
+    log = scenarios.read_file("log") else panic("it was written")
+    write_file("log", "{log}2026-03-02 18:00,Mall,S1,pickup,\n")
+    outages = """
+      Station,S2,2026-03-04,2026-03-04
+      Station,S1,2026-03-04 12:00,2026-03-05 00:00
+      Station,S1,2026-03-04,2026-03-04 12:00
+      Station,,2026-03-10 06:00,2026-03-10 09:00
+      Mall,,,
+      """
+    expect run_outages(outages + each("", "\nAnnex,,,")).stdout == """
+      2026-03-02 to 2026-03-15 (UTC)
+
+      Sites ranked for extra columns of doors
+      Rank  Site     Days  Seen     Lost  Lost a week  Worst size
+         1  Station    13    13     0.89         0.48  S
+         2  Annex       0     0  >= 0.00      >= 0.00  no events
+         3  Mall        0     0  >= 0.00      >= 0.00  closed
+
+      Demand by size
+      Site     Size  Full days  Seen     Lost   Demand  Outage days
+      Station  S          1/13    13     0.89    13.89            1
+      Annex    S           0/0     0  >= 0.00  >= 0.00            0
+      Mall     S           0/0     0  >= 0.00  >= 0.00            0
+
+      {lower_bound_note}
+
+      """
+
+    // Mall's first event is after this period, so it would have had no days anyway.
+    expect not run_outages(outages, "--from 2026-03-01 --to 2026-03-01").stdout.contains("closed")
+  })
+}
+
+test "the calendar's last day can be closed" with scenarios {
+  with_tool(() => {
+    write_file("log", "time,site,compartment,event\n9999-12-31 10:00,Market,1,pickup")
+    expect run_outages(each(",,,", "Market,1,9999-12-31,9999-12-31")).stdout
+      .contains("Market      0     0  >= 0.00      >= 0.00  closed\n")
+  })
+}
+
+// Without its unused door, Station would be closed from the 3rd to the 9th, and not full.
+test "the warning about unused doors goes by the new full days, on the same days" with scenarios {
+  with_tool(() => {
+    write_columns([Column { ..two_small, deposits: "1 0 0 0 0 0 0 0 0" }])
+    period = "--from 2026-03-03 --to 2026-03-09"
+    quiet = end_warning("2026-03-02")
+    expect run_outages("Station,S1,2026-03-03,", period).stderr
+      == quiet + unused_warning("Station", "S2")
+    expect run_outages("Station,S1,2026-03-04,", period).stderr == quiet
+
+    // Once the door is known to be out of service, it hides nothing.
+    write_columns([often_full, quiet_library, dead_doors])
+    expect run_outages("Station,L1,,").stderr == unused_warning("Station", "L1, L2")
+    expect run_outages("Station,L1,,\nStation,L2,,").stderr == ""
+  })
+}
+
 // The rest compares the command with a model of two sites, written from the spec. Time moves in
 // ticks of 12 hours, so events often tie, or fall on midnight.
 table Door | site: Str | size: Int {

@@ -3,7 +3,7 @@ import csv
 import time
 import unicode
 import zone
-import ./days
+import ./days { Day }
 import ./occupancy { Compartment }
 import ./period
 import ./spans { Span, are_apart, covers, far_ahead, long_ago }
@@ -63,11 +63,14 @@ pub fn Site.new(
   Site { name, compartments, closures, deposits, first_event, event_dates: event_dates.sorted() }
 }
 
+pub fn Site.is_closed_on(self, day: Day) -> Bool { spans.covers_all(@closures, day.span) }
+
 pub fn Site.has_outages(self) -> Bool {
   @closures.size > 0 or @compartments.any(compartment => compartment.outages.size > 0)
 }
 
-// Returns the site as it would be if the file left out its unused compartments.
+// Returns the site as it would be if the file left out its unused compartments. It keeps its
+// closures, and so its days.
 pub fn Site.without_unused(self) -> Site {
   Site { ..self, compartments: @compartments.filter(compartment => not compartment.is_unused()) }
 }

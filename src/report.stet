@@ -36,6 +36,7 @@ fn ranking_table(ranked: [Standing], size_names: [Text]) -> Text {
 }
 
 fn advice(standing: Standing, size_names: [Text]) -> Text {
+  if standing.site.is_closed { return "closed" }
   if standing.site.days == 0 { return "no events" }
   if standing.always_filled { return "all (always filled)" }
   if standing.is_too_full { return "all (too full to estimate)" }
