@@ -1,4 +1,5 @@
 // Fits each size from all the sites' days, and then makes each site's estimates.
+import time
 import ./days { Day, Observation, Weekday, are_consecutive, is_during }
 import ./estimate { Estimate }
 import ./evidence { Week }
@@ -164,6 +165,17 @@ pub fn full_days(site: Site, size: Size, calendar: [Day]) -> Size {
   claim result == facts.days_of(site, calendar).count(day => facts.was_full(site, size, day))
 
   observe(site, size, calendar).count(day => day.is_full)
+}
+
+// Returns the dates on which all of these sites are closed, even before their first events.
+pub fn closed_dates(sites: [Site], calendar: [Day]) -> Set<time.Date> {
+  claim every date: time.Date {
+    result.has(date) == any day in calendar {
+      day.date == date and every site in sites { facts.is_closed(site, day) }
+    }
+  }
+
+  Set.of(calendar.filter(day => sites.all(site => site.is_closed_on(day))).map(day => day.date))
 }
 
 // Says whether the report has a row for this size at this site.

@@ -6,7 +6,7 @@ import ./spans { Span, are_in_turn, covers }
 pub type Weekday = Int where 0 <= it < 7  // Monday is 0.
 pub const all_weekdays: List<Weekday> = [0, 1, 2, 3, 4, 5, 6]
 
-pub data Day { weekday: Weekday, span: Span } where span.from < span.to
+pub data Day { date: time.Date, weekday: Weekday, span: Span } where span.from < span.to
 
 // Each day begins just as the one before it ends.
 pub spec fn are_consecutive(days: [Day]) -> Bool {
@@ -65,7 +65,7 @@ pub fn calendar(first: time.Date, last: time.Date, local: zone.Zone) -> List<Day
 
     to = end_of_day(date, local)
     if to <= from { continue }
-    found.push(Day { weekday: date.weekday() - 1, span: Span { from, to } })
+    found.push(Day { date, weekday: date.weekday() - 1, span: Span { from, to } })
     from = to
   }
 

@@ -34,6 +34,7 @@ test "delivery weekdays are those with a deposit of any size in the period, or e
 
 test "days follow the local clock when it changes" {
   paris = tzdata.load("Europe/Paris") else panic("that's a zone")
+  date = time.Date { year: 2026, month: 3, day: 29 }
   expect march(29, 29, paris)
-    == [Day { weekday: 6, span: Span { from: at("28T23:00"), to: at("29T22:00") } }]
+    == [Day { date, weekday: 6, span: Span { from: at("28T23:00"), to: at("29T22:00") } }]
 }

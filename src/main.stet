@@ -8,6 +8,7 @@ import system
 import time
 import tzdata
 import unicode
+import ./analysis
 import ./days { Day }
 import ./period { Period, Silence }
 import ./ranking
@@ -103,8 +104,6 @@ fn choose_period(options: Options, dates: [time.Date]) -> Period {
     )
   }
 
-  for silence in chosen.suspect_silences(dates) { warn(describe(silence)) }
-
   chosen
 }
 
@@ -117,10 +116,10 @@ fn describe(silence: Silence) -> Text {
   }
 }
 
-fn warn_of_silences(site: Site, chosen: Period, dates: [time.Date]) {
+fn warn_of_silences(site: Site, closed: Set<time.Date>, chosen: Period, dates: [time.Date]) {
   proved require period.are_in_order(dates)
 
-  for silence in chosen.site_silences(site.event_dates, dates) {
+  for silence in chosen.silences(site.event_dates, dates, closed) {
     when = match silence {
       :between(gap) => "between {gap.first} and {gap.last}"
       :after_log(end) => "after {end}"
@@ -161,8 +160,10 @@ fn run(options: Options) {
   chosen = choose_period(options, dates)
 
   calendar = days.calendar(chosen.first, chosen.last, local)
-  for site in sites {
-    warn_of_silences(site, chosen, dates)
+  all_closed = analysis.closed_dates(sites, calendar)
+  for silence in chosen.suspect_silences(dates, all_closed) { warn(describe(silence)) }
+  for index, site in sites {
+    warn_of_silences(site, analysis.closed_dates(sites[index..index + 1], calendar), chosen, dates)
     warn_of_unused(site, calendar)
   }
 

@@ -929,7 +929,9 @@ test "a site that has shut for good ranks by the days that it was open" with sce
       Column { ..two_small, deposits: "1 2 1 1 2 1 1 2 1 1 2 1 1 1" },
       Column { ..small_library, deposits: "1 1 1 1 1 1 1 1 1 1 1 1 1 1" },
     ])
-    expect run_outages("Mall,,2026-03-09,\n").stdout == """
+    outcome = run_outages("Mall,,2026-03-09,\n")
+    expect outcome.exit_code == 0 and outcome.stderr == unused_warning("Library", "S2")
+    expect outcome.stdout == """
       2026-03-02 to 2026-03-15 (UTC)
 
       Sites ranked for extra columns of doors
@@ -1037,6 +1039,42 @@ test "the warning about unused doors goes by the new full days, on the same days
     write_columns([often_full, quiet_library, dead_doors])
     expect run_outages("Station,L1,,").stderr == unused_warning("Station", "L1, L2")
     expect run_outages("Station,L1,,\nStation,L2,,").stderr == ""
+  })
+}
+
+test "a site's closed dates don't count toward the seven for its silence" with scenarios {
+  with_tool(() => {
+    write_columns([
+      Column { ..two_small, deposits: "2 1 0 0 0 0 0 0 0 0 0 0 1 2" },
+      Column { ..small_library, deposits: "1 1 1 1 1 1 1 1 1 1 1 1 1 1" },
+    ])
+    options = "--csv --zone Europe/Paris"
+    expect run_outages("Station,,2026-03-06T23:00Z,2026-03-09\n", options) == CommandResult {
+      stdout: """
+        rank,site,size,days,full_days,seen,lost,demand,kind,outage_days
+        1,Station,S,11,2,6,0.96,6.96,estimate,0
+        2,Library,S,14,0,14,0.00,14.00,estimate,0
+
+        """,
+      stderr: unused_warning("Library", "S2")
+        + quiet_warning("Station", "between 2026-03-03 and 2026-03-14"),
+    }
+
+    expect run_outages("Station,,2026-03-06,2026-03-09\n", options).stderr
+      == unused_warning("Library", "S2")
+  })
+}
+
+test "a date is left out of the whole log's silence only if every site is closed" with scenarios {
+  with_tool(() => {
+    write_columns([
+      Column { ..two_small, deposits: "2 0 0 0 0 0 0 0 2" },
+      Column { ..small_library, deposits: each("2", "") },
+    ])
+    day = "2026-03-05,2026-03-05"
+    expect run_outages(each(",,{day}", "Station,,{day}\nLibrary,,{day}")).stderr == ""
+    expect run_outages(each("Station,,{day}", ",,2026-03-05 00:01,2026-03-05")).stderr
+      == gap_warning("2026-03-02", "2026-03-10")
   })
 }
 

@@ -44,25 +44,16 @@ pub fn Period.choose(dates: [Date], from: Date?, to: Date?) -> Period? {
 }
 
 // Says whether the seven days from day number `start` on count, though they have no event. Days
-// before the log's first event count for no site.
-spec fn Period.counts_silent_week(self, dates: [Date], start: Int) -> Bool {
+// before the first event don't count, and nor do closed ones.
+spec fn Period.counts_silent_week(self, dates: [Date], closed: Set<Date>, start: Int) -> Bool {
   dates.size > 0
     and dates[0].day_number() < start
     and @first.day_number() <= start
     and start + 6 <= @last.day_number()
-    and every date in dates { not (start <= date.day_number() <= start + 6) }
-}
-
-// Counts the period's days that are strictly between two dates.
-spec fn Period.days_between(self, before: Date, after: Date) -> Int {
-  min(after.day_number() - 1, @last.day_number())
-    - max(before.day_number(), @first.day_number() - 1)
-}
-
-// Says that `gap` runs from one event to the next, with a week or more that counts between them.
-spec fn Period.is_long_gap(self, dates: [Date], gap: Period) -> Bool {
-  @days_between(gap.first, gap.last) >= 7
-    and any i in 1..dates.size { gap.first == dates[i - 1] and gap.last == dates[i] }
+    and (every date in dates { not (start <= date.day_number() <= start + 6) })
+    and every date: Date {
+      if closed.has(date) { not (start <= date.day_number() <= start + 6) }
+    }
 }
 
 // A break in the whole log, or in one site's. Each case holds the dates of the events beside it.
@@ -82,63 +73,27 @@ spec fn Silence.begins_after(self) -> Int {
   }
 }
 
-// Returns the silences that the planner should be warned of.
-pub fn Period.suspect_silences(self, dates: [Date]) -> List<Silence> {
+// Returns the silences of the whole log that the planner should be warned of. `closed` has the
+// dates on which every site is closed.
+pub fn Period.suspect_silences(self, dates: [Date], closed: Set<Date>) -> List<Silence> {
   proved require are_in_order(dates)
 
   // No silent week is left out of the warnings.
   claim every start: Int {
-    if @counts_silent_week(dates, start) {
+    if @counts_silent_week(dates, closed, start) {
       any silence in result { silence.has_week(start) }
     }
   }
 
   // Each warning is due, and names the events beside its silence.
-  claim every silence in result {
-    match silence {
-      :between(gap) => @is_long_gap(dates, gap)
-      :after_log(end) => dates.last() == end and any start: Int {
-        @counts_silent_week(dates, start) and end.day_number() < start
-      }
-    }
+  claim every silence: Silence {
+    result.has(silence) == @is_suspect(silence, dates, @first.through(@last), closed)
   }
 
   // They come in order, so none is given twice.
   claim every i in 1..result.size { result[i - 1].begins_after() < result[i].begins_after() }
 
-  var found = List<Silence>()
-  for index in 1..dates.size {
-    invariant every start: Int {
-      if @counts_silent_week(dates, start) and start <= dates[index - 1].day_number() {
-        any silence in found { silence.has_week(start) }
-      }
-    }
-
-    invariant every silence in found {
-      silence is :between(gap)
-        and @is_long_gap(dates, gap)
-        and gap.first.day_number() < dates[index - 1].day_number()
-    }
-
-    (before, after) = (dates[index - 1], dates[index])
-    first_silent = max(before.day_number() + 1, @first.day_number())
-    last_silent = min(after.day_number() - 1, @last.day_number())
-    if last_silent - first_silent + 1 >= suspect_gap_days {
-      found.push(:between(Period { first: before, last: after }))
-    }
-  }
-
-  if dates.last() is some(end) and @days_after(end) >= suspect_gap_days {
-    prove @counts_silent_week(dates, max(end.day_number() + 1, @first.day_number()))
-    found.push(:after_log(end))
-  }
-
-  found
-}
-
-// Counts the period's days that come after `date`.
-fn Period.days_after(self, date: Date) -> Int {
-  max(@last.day_number() - max(date.day_number(), @first.day_number() - 1), 0)
+  @silences(dates, @first.through(@last), closed)
 }
 
 // Says that `date` is one of the period's, and falls within the silence.
@@ -157,25 +112,42 @@ spec fn Silence.is_in(self, dates: [Date]) -> Bool {
   }
 }
 
-// Returns the silences of one site that the planner should be warned of. `own` has the dates of its
-// events, and `all` has each date with an event at any site. Within its silences, that's another's.
-pub fn Period.site_silences(self, own: [Date], all: [Date]) -> List<Silence> {
-  proved require are_in_order(own), are_in_order(all)
+// Says that it's a silence in `own`, and holds seven or more of `all` that aren't closed.
+spec fn Period.is_suspect(
+  self,
+  silence: Silence,
+  own: [Date],
+  all: [Date],
+  closed: Set<Date>,
+) -> Bool {
+  silence.is_in(own) and all.count(date => @has_within(silence, date) and not closed.has(date)) >= 7
+}
 
+// Returns the silences in `own` that the planner should be warned of. Each date in `all` counts
+// toward one, unless it's closed. For a site, that's each date with an event at any site, since
+// within its silences that's another's.
+pub fn Period.silences(self, own: [Date], all: [Date], closed: Set<Date>) -> List<Silence> {
+  proved require are_in_order(own), are_in_order(all)
   claim every silence: Silence {
-    result.has(silence)
-      == (silence.is_in(own) and all.count(date => @has_within(silence, date)) >= 7)
+    result.has(silence) == @is_suspect(silence, own, all, closed)
   }
 
-  silences_in(own).filter(silence => @count_within(silence, all) >= suspect_gap_days)
+  counted = all.filter(date => not closed.has(date))
+  silences_in(own).filter(silence => @count_within(silence, counted) >= suspect_gap_days)
 }
 
 // A site that's silent for a week, while others have events every day, never passes unnoticed.
-pub proof fn no_quiet_site_is_missed(chosen: Period, own: [Date], all: [Date], start: Int) {
+pub proof fn no_quiet_site_is_missed(
+  chosen: Period,
+  own: [Date],
+  all: [Date],
+  closed: Set<Date>,
+  start: Int,
+) {
   require are_in_order(own), are_in_order(all)
-  require chosen.counts_silent_week(own, start), has_each_day(all, start, start + 7)
+  require chosen.counts_silent_week(own, closed, start), has_each_day(all, start, start + 7)
 
-  claim any silence in chosen.site_silences(own, all) { silence.has_week(start) }
+  claim any silence in chosen.silences(own, all, closed) { silence.has_week(start) }
 
   next = own.partition_point(date => date.day_number() < start)
   around = if next < own.size {

@@ -12,16 +12,26 @@ test "the period is the log's, unless an end is given" {
 
 test "a silent week inside the period is suspect" {
   dates = [march(1), march(8), march(16), march(31)]
-  expect between(1, 8).suspect_silences(dates) == []
-  expect between(1, 20).suspect_silences(dates) == [:between(between(8, 16))]
-  expect between(1, 31).suspect_silences(dates)
+  expect between(1, 8).suspect_silences(dates, Set()) == []
+  expect between(1, 20).suspect_silences(dates, Set()) == [:between(between(8, 16))]
+  expect between(1, 31).suspect_silences(dates, Set())
     == [:between(between(8, 16)), :between(between(16, 31))]
-  expect between(25, 31).suspect_silences(dates) == []
+  expect between(25, 31).suspect_silences(dates, Set()) == []
 }
 
 test "only the period's own days after the log's end make a silence" {
   dates = [march(1), march(10)]
-  expect between(20, 25).suspect_silences(dates) == []
-  expect between(20, 26).suspect_silences(dates) == [:after_log(march(10))]
-  expect between(1, 17).suspect_silences(dates) == [:between(between(1, 10)), :after_log(march(10))]
+  expect between(20, 25).suspect_silences(dates, Set()) == []
+  expect between(20, 26).suspect_silences(dates, Set()) == [:after_log(march(10))]
+  expect between(1, 17).suspect_silences(dates, Set())
+    == [:between(between(1, 10)), :after_log(march(10))]
+}
+
+test "closed dates don't count toward the seven, which needn't be in a row" {
+  dates = [march(1), march(10)]
+  expect between(1, 10).suspect_silences(dates, Set.of([march(1), march(5), march(10)]))
+    == [:between(between(1, 10))]
+  expect between(1, 10).suspect_silences(dates, Set.of([march(5), march(7)])) == []
+  expect between(10, 18).suspect_silences(dates, Set.of([march(12)])) == [:after_log(march(10))]
+  expect between(10, 17).suspect_silences(dates, Set.of([march(12)])) == []
 }
