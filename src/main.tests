@@ -1335,10 +1335,29 @@ test "a damaged log is read or rejected" (position: u16, new_byte: u8?) with sce
   })
 }
 
+test "a damaged outages file is read or rejected" (position: u16, new_byte: u8?) with scenarios {
+  var file = concat(["site,compartment,from,to\n", "Depot,1,,\n,,2026-03-04,2026-03-05T10:00Z\n"])
+  index = Int(position) % file.size
+  if new_byte is some(byte) { file[index] = byte } else { file.truncate(index) }
+  with_tool(() => {
+    write_file("outages", file)
+    outcome = run_command("doors log --outages outages")
+    expect outcome.exit_code == if outcome.stdout.is_empty() { 1 } else { 0 }
+  })
+}
+
+// Each network is tried without outages, and with them.
+fn draw_network(seed: Int) -> Network {
+  var drawn = Network.draw(each(Clocks.all), seed)
+  if each(false, true) { drawn.add_outages(seed) }
+  drawn
+}
+
 fn write_network(drawn: Network, seed: Int) {
   (doors, log) = drawn.files(seed)
   write_file("doors", doors)
   write_file("log", log)
+  if drawn.outages is some(outages) { write_file("outages", outages) }
 }
 
 // Runs the command on a drawn network. If that has days to analyze, it passes on the lines of the
@@ -1360,7 +1379,7 @@ fn with_report(drawn: Network, seed: Int, check: fn([Str], [List<Text>])) {
 
 test "days, full days and deposits match the model, in any zone and period" (seed: u16)
     with scenarios {
-  drawn = Network.draw(each(Clocks.all), seed)
+  drawn = draw_network(seed)
   var expected = List<Text>()
   for locker in drawn.lockers {
     for size, name in network.size_names {
@@ -1368,14 +1387,44 @@ test "days, full days and deposits match the model, in any zone and period" (see
       records = drawn.records(locker, size)
       full_days = records.count(day => day.is_full)
       seen = records.sum(day => day.deposits)
-      expected.push("{locker.name},{name},{records.size},{full_days},{seen}")
+      outage_days = records.count(day => day.is_full and not day.is_full_of_parcels)
+      extra = if drawn.outages is none { "" } else { "{outage_days}" }
+      expected.push("{locker.name},{name},{records.size},{full_days},{seen},{extra}")
     }
   }
 
   with_report(drawn, seed, (lines, rows) => {
     (first, last) = drawn.period() else panic("there's a report")
     expect lines[0] == "{date_text(first)} to {date_text(last)} ({drawn.clocks.zone})"
-    expect rows.map(row => row[1..6].join(",")).sorted() == expected.sorted()
+    expect rows.map(row => "{row[1..6].join(",")},{row[9..].join(",")}").sorted()
+      == expected.sorted()
+  })
+}
+
+test "no outage changes the period, the rows or the deposits seen" (seed: u16) with scenarios {
+  var drawn = Network.draw(each(Clocks.all), seed)
+  drawn.add_outages(seed)
+  with_report(drawn, seed, (lines, rows) => {
+    options = Network { ..drawn, outages: none }.options()
+    expect run_command("doors log {options}").stdout.lines()[0] == lines[0]
+    plain = csv.rows(run_command("doors log {options} --csv").stdout, ',')[1..]
+    expect rows.map(row => (row[1], row[2], row[5])).sorted()
+      == plain.map(row => (row[1], row[2], row[5])).sorted()
+  })
+}
+
+test "a deposit at either end of any outage is rejected" (seed: u16) with scenarios {
+  var drawn = Network.draw(each(Clocks.all), seed)
+  drawn.add_outages(seed)
+  row = drawn.forbidden_deposit(seed) else return
+  with_tool(() => {
+    write_network(drawn, seed)
+    log = drawn.files(seed).1 + row
+    write_file("log", log)
+    outcome = run_command("doors log {drawn.options()}")
+    expect outcome.exit_code == 1 and outcome.stdout == ""
+    expect outcome.stderr.starts_with("locker-demand: log: line {log.count("\n")}: ")
+    expect outcome.stderr.contains("out of service")
   })
 }
 
@@ -1386,13 +1435,13 @@ fn hundredths(figure: Str) -> Int {
 fn figure(amount: Int) -> Text { "{amount / 100}.{(amount % 100).zero_pad(2)}" }
 
 test "each loss matches a plain fit, to the last digit" (seed: u16) with scenarios {
-  drawn = Network.draw(each(Clocks.all), seed)
+  drawn = draw_network(seed)
   with_report(drawn, seed, (_, rows) => {
     for size, name in network.size_names {
       lockers = drawn.lockers.filter(locker => locker.has_size(size))
       for at, loss in plain_fit.losses(lockers.map(locker => drawn.records(locker, size))) {
         row = rows.first_where(row => row[1] == lockers[at].name and row[2] == name)
-        some([_, _, _, _, _, seen, lost, demand, kind]) = row else panic("it has a row")
+        some([_, _, _, _, _, seen, lost, demand, kind, ..]) = row else panic("it has a row")
         expect (F64(hundredths(lost)) - 100.0 * loss.parcels).abs() <= 0.501
         expect hundredths(demand) == hundredths("{seen}.00") + hundredths(lost)
         is_bound = loss.is_lower_bound or drawn.always_filled(lockers[at], size)
@@ -1420,7 +1469,7 @@ fn expected_entry(drawn: Network, locker: network.Locker, sizes: [List<Text>]) -
 
   has_only_bounds = days > 0 and sizes.all(row => row[8] == "lower_bound")
   worst: Text = if days == 0 {
-    "no events"
+    if drawn.has_opened(locker) { "closed" } else { "no events" }
   } else if always.size == sizes.size {
     "all (always filled)"
   } else if has_only_bounds {
@@ -1441,7 +1490,7 @@ fn expected_entry(drawn: Network, locker: network.Locker, sizes: [List<Text>]) -
 }
 
 test "every site has the rank and the line that its sizes add up to" (seed: u16) with scenarios {
-  drawn = Network.draw(each(Clocks.all), seed)
+  drawn = draw_network(seed)
   with_report(drawn, seed, (lines, rows) => {
     entries = drawn.lockers.map(locker => {
       expected_entry(drawn, locker, rows.filter(row => row[1] == locker.name))
@@ -1457,7 +1506,7 @@ test "every site has the rank and the line that its sizes add up to" (seed: u16)
 
 test "no site with an estimate ranks above one that has days and only bounds" (seed: u16)
     with scenarios {
-  with_report(Network.draw(each(Clocks.all), seed), seed, (_, rows) => {
+  with_report(draw_network(seed), seed, (_, rows) => {
     estimated = rows.filter(row => row[8] == "estimate").map(row => row[1])
     first = rows.find_where(row => estimated.has(row[1])) else return
     expect rows[first..].all(row => estimated.has(row[1]) or row[3] == "0")
@@ -1467,6 +1516,7 @@ test "no site with an estimate ranks above one that has days and only bounds" (s
 test "the warnings are exactly those that are due, in order" (seed: u16) with scenarios {
   var drawn = Network.draw(each(Clocks.all), seed)
   drawn.add_unused_doors(seed)
+  if each(false, true) { drawn.add_outages(seed) }
   some((first, last)) = drawn.period() else return
   if first > last { return }
   var expected = ""

@@ -45,12 +45,19 @@ pub fn date_text(day: Int) -> Text { "{time.date(Moment.from_seconds(day * 86_40
 
 data Use { tick: Int, is_deposit: Bool, parcel_size: Int }
 
-// `is_held` has the state after each tick.
-data Door { size: Int, uses: List<Use>, is_held: List<Bool> }
+// `is_held` and `is_out` have the state after each tick.
+data Door { size: Int, uses: List<Use>, is_held: List<Bool>, is_out: List<Bool> }
 
-pub data Locker { name: Text, doors: List<Door> }
+pub data Locker { name: Text, doors: List<Door>, closed_days: List<Int> = [] }
 
-pub data Network { clocks: Clocks, ticks: List<Tick>, lockers: List<Locker>, from: Int?, to: Int? }
+pub data Network {
+  clocks: Clocks,
+  ticks: List<Tick>,
+  lockers: List<Locker>,
+  from: Int?,
+  to: Int?,
+  outages: Text? = none,  // the file
+}
 
 // The chances are those of one door being used in one tick.
 data Habits { opens: Int, deposit_chance: F64, pickup_chance: F64, is_closed: List<Bool> }
@@ -96,11 +103,15 @@ fn draw_door(edit rng: Rng, habits: Habits, ticks: [Tick]) -> Door {
     is_full = not is_full
   }
 
+  door_with(size, uses, List.filled(tick_count, false))
+}
+
+fn door_with(size: Int, take uses: List<Use>, take is_out: List<Bool>) -> Door {
   // A door is full before each pickup, and after a deposit that's its last event.
   var is_held = List<Bool>()
   for use in uses { is_held.grow_to(use.tick, not use.is_deposit) }
   is_held.grow_to(tick_count, uses.last()?.is_deposit else false)
-  Door { size, uses, is_held }
+  Door { size, uses, is_held, is_out }
 }
 
 // A drawn door is seldom unused, so this gives each site up to two that are.
@@ -108,13 +119,95 @@ pub fn Network.add_unused_doors(edit self, seed: Int) {
   var rng = random.new(seed)
   for edit locker in @lockers {
     for _ in 0..rng.below(3) {
-      locker.doors.push(Door {
-        size: rng.below(3),
-        uses: [],
-        is_held: List.filled(tick_count, false),
-      })
+      locker.doors.push(door_with(rng.below(3), [], List.filled(tick_count, false)))
     }
   }
+}
+
+// Puts doors, sites or everything out of service, and takes away the parcels that can't go in.
+pub fn Network.add_outages(edit self, seed: Int) {
+  var rng = random.new(seed * 8 + Int(@clocks) + 1), rows = List<Text>(), last_end = change_tick
+  for _ in 0..rng.below(12) {
+    // Some begin just as the last one ended.
+    start = if rng.chance(0.3) { last_end } else { @near_midnight(edit rng, rng.between(96, 1200)) }
+    end = @near_midnight(edit rng, start + pick(edit rng, [1, 20, 48, 100, 400]))
+    if end <= start { continue }
+    last_end = end
+    (from, to) =
+      (if rng.chance(0.1) { 0 } else { start }, if rng.chance(0.1) { tick_count } else { end })
+    site = if rng.chance(0.15) { none } else { some(rng.below(@lockers.size)) }
+    door = if site is some(at) and rng.chance(0.7) {
+      some(rng.below(@lockers[at].doors.size))
+    } else {
+      none
+    }
+
+    for at, edit locker in @lockers {
+      for number, edit each_door in locker.doors {
+        if (site else at) == at and (door else number) == number { each_door.put_out(from, to) }
+      }
+    }
+
+    names = "{site.map(at => @lockers[at].name) else ""},{door.map(number => "{number}") else ""}"
+    rows.push("{names},{@end_text(edit rng, from, from)},{@end_text(edit rng, to, to - 1)}\n")
+  }
+
+  for edit locker in @lockers { locker.closed_days = closed_days(locker.doors, @ticks) }
+  rng.shuffle(edit rows)
+  @outages = "site,compartment,from,to\n{rows.join("")}"
+}
+
+// Mistakes show at midnight, so this often moves a tick to the start of its day, or beside that.
+fn Network.near_midnight(self, edit rng: Rng, wanted: Int) -> Int {
+  tick = min(wanted, tick_count - 2)
+  if rng.chance(0.4) { return tick }
+  @ticks.partition_point(other => other.day < @ticks[tick].day) + pick(edit rng, [-1, 0, 0, 0, 1])
+}
+
+// Writes one end of an outage. `inside` is the outage's own tick at that end.
+fn Network.end_text(self, edit rng: Rng, end: Int, inside: Int) -> Text {
+  if end == 0 or end == tick_count { return "" }
+  is_midnight = @ticks[end].day != @ticks[end - 1].day
+  if is_midnight and rng.chance(0.6) { return date_text(@ticks[inside].day) }
+  @ticks[end].text(rng.below(3))
+}
+
+fn Door.put_out(edit self, from: Int, to: Int) {
+  for tick in from..to { @is_out[tick] = true }
+  var kept = List<Use>(), is_turned_away = false
+  for use in @uses {
+    if use.is_deposit { is_turned_away = @is_out[use.tick] }
+    if not is_turned_away { kept.push(use) }
+  }
+
+  self = door_with(@size, kept, @is_out)
+}
+
+fn closed_days(doors: [Door], ticks: [Tick]) -> List<Int> {
+  var is_closed = Map<Int, Bool>()
+  for index, tick in ticks {
+    is_closed[tick.day] =
+      (is_closed.get(tick.day) else true) and doors.all(door => door.is_out[index])
+  }
+
+  is_closed.keys().filter(day => is_closed.get(day) == true)
+}
+
+// Returns a log's row for a deposit at a time when its door is out of service, if there's one.
+pub fn Network.forbidden_deposit(self, seed: Int) -> Text? {
+  var rows = List<Text>(), rng = random.new(seed)
+  for locker in @lockers {
+    for number, door in locker.doors {
+      for tick in 1..tick_count - 1 {
+        is_edge = not door.is_out[tick - 1] or not door.is_out[tick + 1]
+        if door.is_out[tick] and (is_edge or tick == change_tick) {
+          rows.push("{@ticks[tick].text(rng.below(3))},{locker.name},{number},deposit,\n")
+        }
+      }
+    }
+  }
+
+  rng.choice(rows)
 }
 
 // Returns the two files, with their rows shuffled and their times written in three ways.
@@ -152,6 +245,7 @@ pub fn Network.options(self) -> Text {
   var options = "--zone {@clocks.zone}"
   if @from is some(day) { options.add(" --from {date_text(day)}") }
   if @to is some(day) { options.add(" --to {date_text(day)}") }
+  if @outages is not none { options.add(" --outages outages") }
   options
 }
 
@@ -168,7 +262,7 @@ pub fn Network.period(self) -> (Int, Int)? {
 }
 
 // One day of one size at one site.
-pub data Record { weekday: Int, deposits: Int, is_full: Bool }
+pub data Record { weekday: Int, deposits: Int, is_full: Bool, is_full_of_parcels: Bool = false }
 
 pub fn Network.records(self, locker: Locker, size: Int) -> List<Record> {
   (first, last) = @period() else return []
@@ -176,10 +270,11 @@ pub fn Network.records(self, locker: Locker, size: Int) -> List<Record> {
   fitting = locker.doors.filter(door => door.size >= size)
   var by_day = Map<Int, Record>()
   for index, tick in @ticks {
-    if not (max(first, opened) <= tick.day <= last) { continue }
+    if not (max(first, opened) <= tick.day <= last) or locker.closed_days.has(tick.day) { continue }
     blank = Record { weekday: weekday_of(tick.day), deposits: 0, is_full: false }
     edit record = by_day.get_or_insert(tick.day, blank)
-    if fitting.all(door => door.is_held[index]) { record.is_full = true }
+    if fitting.all(door => door.is_held[index] or door.is_out[index]) { record.is_full = true }
+    if fitting.all(door => door.is_held[index]) { record.is_full_of_parcels = true }
   }
 
   for door in locker.doors {
@@ -190,6 +285,12 @@ pub fn Network.records(self, locker: Locker, size: Int) -> List<Record> {
   }
 
   by_day.values()
+}
+
+pub fn Network.has_opened(self, locker: Locker) -> Bool {
+  (first, last) = @period() else return false
+  opened = @event_days([locker]).min() else return false
+  @ticks.any(tick => max(first, opened) <= tick.day <= last)
 }
 
 pub fn Locker.has_size(self, size: Int) -> Bool {
@@ -223,13 +324,14 @@ pub fn Network.always_filled(self, locker: Locker, size: Int) -> Bool {
 // The period's days that lie between one event and the next, if there's a next.
 pub data Quiet { before: Int, after: Int?, days: List<Int> = [] }
 
-// Finds the days on which none of these sites had an event, though one had before.
+// Finds the days on which none of these sites had an event, though one had before, and they
+// weren't all closed.
 pub fn Network.silences(self, lockers: [Locker]) -> List<Quiet> {
   (first, last) = @period() else return []
   events = @event_days(lockers)
   var by_start = Map<Int, Quiet>()
   for day in first..=last {
-    if events.has(day) { continue }
+    if events.has(day) or lockers.all(locker => locker.closed_days.has(day)) { continue }
     before = events.filter(other => other < day).max() else continue
     after = events.filter(other => other > day).min()
     by_start.get_or_insert(before, Quiet { before, after }).days.push(day)
