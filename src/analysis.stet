@@ -137,6 +137,15 @@ fn estimate_size(
   always_filled = days.always_filled(observed, deliveries)
   prove always_filled == facts.always_filled(site, size, calendar)
   var found = estimate.estimate(observed, rates)
+  spec served = facts.days_of(site, calendar)
+  prove observed.size == served.size
+  prove found.full_days == served.count(day => facts.was_full(site, size, day))
+  prove if found.full_days == 0 {
+    found.lost == 0 and found.is_lower_bound == served.is_empty()
+  }
+
+  prove if found.full_days == served.size { found.is_lower_bound }
+  prove if always_filled { found.full_days > 0 }
 
   // The fit takes room on a weekday without deliveries for a sign that nobody wants this size.
   if always_filled { found.is_lower_bound = true }
@@ -188,8 +197,21 @@ pub fn has_size(site: Site, size: Size) -> Bool {
 fn days_in_service(site: Site, calendar: [Day]) -> List<Day> {
   proved require are_consecutive(calendar)
   claim result == facts.days_of(site, calendar)
+  claim days.never_overlap(result)
 
-  days_since_opening(site, calendar).filter(day => not site.is_closed_on(day))
+  // Leaving those days out loses no deposit.
+  claim every times in site.deposits {
+    every moment in times {
+      days.is_on_any(result, moment) == is_during(calendar, moment)
+    }
+  }
+
+  begun = days_since_opening(site, calendar)
+  proof days.days_leave_no_gap(begun)
+  proof facts.days_are_those_not_closed(site, calendar)
+  served = begun.filter(day => not site.is_closed_on(day))
+  prove served == begun.filter(day => not facts.is_closed(site, day))
+  served
 }
 
 fn days_since_opening(site: Site, calendar: [Day]) -> [Day] {

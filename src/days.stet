@@ -20,6 +20,24 @@ pub spec fn is_during(days: [Day], moment: Moment) -> Bool {
   days.size > 0 and days[0].span.from <= moment < days[days.size - 1].span.to
 }
 
+// The days are in order and don't overlap, though some may be left out.
+pub spec fn never_overlap(days: [Day]) -> Bool {
+  every later in 0..days.size {
+    every earlier in 0..later { days[earlier].span.to <= days[later].span.from }
+  }
+}
+
+pub spec fn is_on_any(days: [Day], moment: Moment) -> Bool {
+  any day in days { day.span.has(moment) }
+}
+
+pub proof fn days_leave_no_gap(days: [Day]) {
+  require are_consecutive(days)
+  claim every moment: Moment { is_on_any(days, moment) == is_during(days, moment) }
+
+  if days.size > 0 { days_leave_no_gap(days[..days.size - 1]) }
+}
+
 pub spec fn are_in_order(times: [Moment]) -> Bool {
   every later in 0..times.size {
     every earlier in 0..later { times[earlier] <= times[later] }
@@ -115,8 +133,8 @@ pub fn observe(days: [Day], deposits: [Moment], unavailable: [Span]) -> List<Obs
   }
 
   // No deposit is dropped, and none is counted twice.
-  claim if are_consecutive(days) {
-    result.sum(day => day.deposits) == deposits.count(moment => is_during(days, moment))
+  claim if never_overlap(days) {
+    result.sum(day => day.deposits) == deposits.count(moment => is_on_any(days, moment))
   }
 
   observed = days.map(day => Observation {
@@ -125,17 +143,17 @@ pub fn observe(days: [Day], deposits: [Moment], unavailable: [Span]) -> List<Obs
     is_full: overlaps(unavailable, day.span),
   })
 
-  proof if are_consecutive(days) { counts_add_up(days, deposits, observed) }
+  proof if never_overlap(days) { counts_add_up(days, deposits, observed) }
   observed
 }
 
 proof fn counts_add_up(days: [Day], deposits: [Moment], observed: [Observation]) {
-  require are_consecutive(days), observed.size == days.size
+  require never_overlap(days), observed.size == days.size
   require every i, day in days {
     observed[i].deposits == deposits.count(moment => day.span.has(moment))
   }
 
-  claim observed.sum(day => day.deposits) == deposits.count(moment => is_during(days, moment))
+  claim observed.sum(day => day.deposits) == deposits.count(moment => is_on_any(days, moment))
 
   if days.size > 0 {
     last = days.size - 1

@@ -20,6 +20,15 @@ pub spec fn is_closed(site: Site, day: Day) -> Bool {
   }
 }
 
+pub proof fn days_are_those_not_closed(site: Site, calendar: [Day]) {
+  claim days_of(site, calendar)
+    == calendar.filter(day => has_begun(site, day)).filter(day => not is_closed(site, day))
+
+  if calendar.size > 0 {
+    days_are_those_not_closed(site, calendar[..calendar.size - 1])
+  }
+}
+
 // Says that the site would have had days, but is closed on them all.
 pub spec fn is_closed_throughout(site: Site, calendar: [Day]) -> Bool {
   days_of(site, calendar).is_empty() and any day in calendar { has_begun(site, day) }

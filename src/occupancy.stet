@@ -1,5 +1,5 @@
 // Finds when a site had no room for a parcel of a given size.
-import ./spans { Span, are_apart, are_in_turn, covers, far_ahead, intersect, long_ago, merge }
+import ./spans { Span, are_apart, are_in_turn, covers, far_ahead, intersect, long_ago, union }
 
 // A size is its position in the list of sizes, so 0 is the smallest.
 pub type Compartment {
@@ -34,8 +34,17 @@ pub fn closures(compartments: [Compartment], shut: [Span]) -> List<Span> {
   }
 
   var all_out: List<Span> = [Span { from: long_ago, to: far_ahead }]
-  for compartment in compartments { all_out = intersect(all_out, compartment.outages) }
-  merge(all_out + shut)
+  for at, compartment in compartments {
+    invariant every time: Moment {
+      covers(all_out, time)
+        == (long_ago <= time < far_ahead
+          and every done in compartments[..at] { covers(done.outages, time) })
+    }
+
+    all_out = intersect(all_out, compartment.outages)
+  }
+
+  union(all_out, shut)
 }
 
 pub spec fn are_all_out(compartments: [Compartment], shut: [Span], time: Moment) -> Bool {
@@ -67,11 +76,18 @@ pub fn unavailable_spans(compartments: [Compartment], closed: [Span], size: Size
   }
 
   var no_room: List<Span> = [Span { from: long_ago, to: far_ahead }]
-  for compartment in compartments {
+  for at, compartment in compartments {
+    invariant every time: Moment {
+      covers(no_room, time)
+        == (long_ago <= time < far_ahead and every done in compartments[..at] {
+          done.size < size or covers(done.stays, time) or covers(done.outages, time)
+        })
+    }
+
     if compartment.size >= size { no_room = compartment.without_room(no_room) }
   }
 
-  merge(no_room + closed)
+  union(no_room, closed)
 }
 
 // Returns those of the times at which it's full or out of service.
@@ -85,7 +101,7 @@ fn Compartment.without_room(self, times: [Span]) -> List<Span> {
 
   // Most compartments have no outage, and merging would copy and sort their stays.
   if @outages.is_empty() { return intersect(times, @stays) }
-  intersect(times, merge(@stays + @outages))
+  intersect(times, union(@stays, @outages))
 }
 
 // Says that parcels alone made the size unavailable, whatever was out of service.

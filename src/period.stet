@@ -83,6 +83,12 @@ pub fn Period.suspect_silences(self, dates: [Date], closed: Set<Date>) -> List<S
     if @counts_silent_week(dates, closed, start) {
       any silence in result { silence.has_week(start) }
     }
+  } by {
+    if @counts_silent_week(dates, closed, start) {
+      all = @first.through(@last)
+      prove every day in start..start + 7 { all[day - @first.day_number()].day_number() == day }
+      no_quiet_site_is_missed(self, dates, all, closed, start)
+    }
   }
 
   // Each warning is due, and names the events beside its silence.
@@ -132,8 +138,46 @@ pub fn Period.silences(self, own: [Date], all: [Date], closed: Set<Date>) -> Lis
     result.has(silence) == @is_suspect(silence, own, all, closed)
   }
 
+  claim every later in 0..result.size {
+    every earlier in 0..later {
+      result[earlier].begins_after() < result[later].begins_after()
+    }
+  }
+
   counted = all.filter(date => not closed.has(date))
-  silences_in(own).filter(silence => @count_within(silence, counted) >= suspect_gap_days)
+  prove every silence: Silence {
+    counted.count(date => @has_within(silence, date))
+      == all.count(date => @has_within(silence, date) and not closed.has(date))
+  } by {
+    count_without(self, silence, all, closed)
+  }
+
+  candidates = silences_in(own)
+  var found = List<Silence>()
+  for at, candidate in candidates {
+    invariant every silence: Silence {
+      found.has(silence)
+        == (candidates[..at].has(silence)
+          and counted.count(date => @has_within(silence, date)) >= 7)
+    }
+
+    invariant every silence in found {
+      every i in at..candidates.size { silence.begins_after() < candidates[i].begins_after() }
+    }
+
+    if @count_within(candidate, counted) >= suspect_gap_days { found.push(candidate) }
+  }
+
+  found
+}
+
+proof fn count_without(chosen: Period, silence: Silence, dates: [Date], closed: Set<Date>) {
+  claim dates.filter(date => not closed.has(date)).count(date => chosen.has_within(silence, date))
+    == dates.count(date => chosen.has_within(silence, date) and not closed.has(date))
+
+  if dates.size > 0 {
+    count_without(chosen, silence, dates[..dates.size - 1], closed)
+  }
 }
 
 // A site that's silent for a week, while others have events every day, never passes unnoticed.
@@ -179,6 +223,11 @@ proof fn each_day_counts(dates: [Date], start: Int, end: Int) {
 fn silences_in(dates: [Date]) -> List<Silence> {
   proved require are_in_order(dates)
   claim every silence: Silence { result.has(silence) == silence.is_in(dates) }
+  claim every later in 0..result.size {
+    every earlier in 0..later {
+      result[earlier] is :between(gap) and gap.last.day_number() <= result[later].begins_after()
+    }
+  }
 
   List.filled_by(dates.size, index => {
     if dates.get(index + 1) is some(next) {

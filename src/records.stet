@@ -35,6 +35,11 @@ pub type Site {
   claim every times in @deposits { days.are_in_order(times) }
   claim none_is_before(@deposits, @first_event)
 
+  // Closed days are left out, so no deposit may be on one.
+  claim every times in @deposits {
+    every moment in times { not covers(@closures, moment) }
+  }
+
 // The days before a site's first event are left out, so no deposit may be on one.
 spec fn none_is_before(deposits: [List<Moment>], first_event: Moment?) -> Bool {
   every times in deposits {
@@ -52,6 +57,10 @@ pub fn Site.new(
   shut: [Span] = [],
 ) -> Site {
   proved require none_is_before(deposits, first_event)
+  proved require every times in deposits {
+    every moment in times { not occupancy.are_all_out(compartments, shut, moment) }
+  }
+
   claim result.deposits.size == (old deposits).size
     and every size, times in old deposits { is_permutation(result.deposits[size], times) }
   claim every moment: Moment {
@@ -90,12 +99,23 @@ type SiteLog {
   outages: List<Span> = [],       // of the whole site
 }
   claim none_is_before(@deposits, @first_event)
+  claim every times in @deposits {
+    every moment in times { has_deposit_at(@compartments, moment) }
+  }
+
+spec fn has_deposit_at(compartments: Map<Text, CompartmentLog>, moment: Moment) -> Bool {
+  any _, compartment in compartments {
+    any event in compartment.deposits { event.time == moment }
+  }
+}
 
 fn SiteLog.note_event(edit self, moment: Moment) {
   @first_event = min(@first_event else moment, moment)
 }
 
 fn SiteLog.note_deposit(edit self, size: Size, moment: Moment) {
+  proved require has_deposit_at(@compartments, moment)
+
   @note_event(moment)
   @deposits[size].push(moment)
 }
@@ -197,19 +217,28 @@ pub fn Records.event_dates(self) -> List<time.Date> {
 // Rebuilds each compartment's history. The sites come out in order of name.
 pub fn Records.into_sites(take self) -> List<Site> {
   var sites = List<Site>()
-  for name, edit log in @sites {
-    shut = spans.merge(log.outages + copy @outages)
-    var compartments = List<Compartment>()
-    for label, edit compartment in log.compartments {
-      compartments.push(compartment.rebuild(name, label, shut))
-    }
-
-    deposits = replace(edit log.deposits, [])
-    sites.push(Site(name, compartments, deposits, log.first_event, log.dates.keys(), shut))
-  }
-
+  for name, edit log in @sites { sites.push(log.rebuild(name, @outages)) }
   sites.sort_by(site => site.name[..])
   sites
+}
+
+// `everywhere` has the outages of every site.
+fn SiteLog.rebuild(edit self, name: Str, everywhere: [Span]) -> Site {
+  shut = spans.union(@outages, everywhere)
+  spec logged = @compartments
+  deposits = replace(edit @deposits, [])
+  var compartments = List<Compartment>()
+  for label, edit compartment in @compartments {
+    invariant every other, log in logged {
+      if not _rest.has(other) {
+        every event in log.deposits { not occupancy.are_all_out(compartments, shut, event.time) }
+      }
+    }
+
+    compartments.push(compartment.rebuild(name, label, shut))
+  }
+
+  Site(name, compartments, deposits, @first_event, @dates.keys(), shut)
 }
 
 // Uses up the events, to free their memory. `shut` has the outages of the whole site.

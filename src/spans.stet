@@ -71,8 +71,16 @@ pub fn merge(spans: [Span]) -> List<Span> {
   claim are_apart(result)
   claim every time: Moment { covers(result, time) == covers(spans, time) }
 
+  sorted = spans.sorted_by(span => span.from)
   var merged = List<Span>()
-  for span in spans.sorted_by(span => span.from) {
+  for at, span in sorted {
+    invariant are_apart(merged)
+    invariant every done in merged {
+      every i in at..sorted.size { done.from <= sorted[i].from }
+    }
+
+    invariant every time: Moment { covers(merged, time) == covers(sorted[..at], time) }
+
     if span.to <= span.from { continue }
     if edit merged.last() is some(last) and span.from <= last.to {
       last.to = max(last.to, span.to)
@@ -82,6 +90,17 @@ pub fn merge(spans: [Span]) -> List<Span> {
   }
 
   merged
+}
+
+// Returns the times that are in either list.
+pub fn union(a: [Span], b: [Span]) -> List<Span> {
+  claim are_apart(result)
+  claim every time: Moment { covers(result, time) == (covers(a, time) or covers(b, time)) }
+
+  both = a + b
+  prove every i in 0..a.size { both[i] == a[i] }
+  prove every i in 0..b.size { both[a.size + i] == b[i] }
+  merge(both)
 }
 
 // Returns the span that `time` is in.
