@@ -74,7 +74,6 @@ pub fn merge(spans: [Span]) -> List<Span> {
   sorted = spans.sorted_by(span => span.from)
   var merged = List<Span>()
   for at, span in sorted {
-    invariant are_apart(merged)
     invariant every done in merged {
       every i in at..sorted.size { done.from <= sorted[i].from }
     }
@@ -97,10 +96,7 @@ pub fn union(a: [Span], b: [Span]) -> List<Span> {
   claim are_apart(result)
   claim every time: Moment { covers(result, time) == (covers(a, time) or covers(b, time)) }
 
-  both = a + b
-  prove every i in 0..a.size { both[i] == a[i] }
-  prove every i in 0..b.size { both[a.size + i] == b[i] }
-  merge(both)
+  merge(a + b)
 }
 
 // Returns the span that `time` is in.
