@@ -52,3 +52,21 @@ assert abs(estimated / actual - 1) < 0.03
 
 worst_quarter = sorted(lost, key=lost.get)[-SITES // 4:]
 assert all(row["site"] in worst_quarter for row in rows[:10])
+
+# Now each site lists a door that never worked, and all are closed on Sundays, when nothing comes.
+with open("doors.csv", "a") as doors, open("outages.csv", "w") as outages:
+    outages.write("site,compartment,from,to\n")
+    for site in lost:
+        doors.write(f"{site},broken,M\n")
+        outages.write(f"{site},broken,,\n")
+    for day in range(6, DAYS, 7):
+        date = datetime.date(2026, 1, 5) + datetime.timedelta(day)
+        outages.write(f",,{date},{date}\n")
+
+output = subprocess.check_output(command + ["--outages", "outages.csv"], text=True)
+with_outages = {row["site"]: row for row in csv.DictReader(output.splitlines())}
+for row in rows:
+    found = with_outages[row["site"]]
+    assert int(found["days"]) == DAYS - DAYS // 7
+    assert (found["seen"], found["lost"]) == (row["seen"], row["lost"])
+    assert found["outage_days"] == found["full_days"]
