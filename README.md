@@ -28,15 +28,17 @@ prints
     nothing is counted as lost on them, and the true figure may be far higher.
 
 ## Input
-Both files are CSV with a header. Rows may be in any order, and other columns are ignored.
+The files are CSV with a header. Rows may be in any order, and other columns are ignored.
 
 | File | Columns |
 |-|-|
 | Compartments | `site`, `compartment`, `size` |
 | Events | `time` (ISO 8601), `site`, `compartment`, `event` (`deposit` or `pickup`) and, optionally, `parcel_size` |
+| Outages, if you have any | `site`, `compartment`, `from`, `to` |
 
 | Option | Meaning |
 |-|-|
+| `--outages FILE` | When doors were out of service. See [Outages](#outages). |
 | `--sizes A,B,C` | The names of the sizes, smallest first. The default is `XS,S,M,L,XL`. |
 | `--zone Europe/Paris` | Where days begin and end, and how to read a time with no offset. The default is UTC, even if the log's times have offsets. |
 | `--from 2026-03-09`, `--to 2026-03-15` | The days to analyze. The default is the whole log. Use them to leave out a partial first or last day. |
@@ -52,43 +54,89 @@ It exits with 1 if a file is rejected, 2 for a bad option, a period that's too l
 file, and 3 if the output couldn't be written. A year at 1,000 sites (13 million events) takes about
 5 to 10 seconds, depending on the machine.
 
+## Outages
+`--outages FILE` says when doors were broken or not yet fitted, and when sites were shut. In
+example/outages.csv, one door is fitted on 7 March, one breaks for six days, and Station shuts for a
+day:
+
+    site,compartment,from,to
+    Library,L2,,2026-03-06
+    Station,S1,2026-03-03 08:00,2026-03-09 07:00
+    Station,,2026-03-07,2026-03-07
+
+- A blank compartment means all of that site's. A blank site and compartment mean every compartment
+  everywhere, so `,,2026-12-25,2026-12-25` is a holiday.
+- `from` and `to` are each a time, read as in the log, or a date such as 2026-03-07. An outage
+  includes its `from` time, but not its `to` time. A date includes that whole day in `--zone`, at
+  either end.
+- A blank `from` means that it was always out, and a blank `to` that it stays out.
+- Rows may overlap or touch, and there needn't be any.
+
+The file is rejected for an unlisted site or compartment, a compartment without a site, an
+unreadable time, or an outage that doesn't end after it begins.
+
+A compartment that's out of service has no room. A parcel may stay in it and be picked up, but a
+deposit into it rejects the log, whatever `--from` and `--to` say.
+
+A site is *closed* on a day if all its compartments are out for the whole of it, by any mix of rows.
+That isn't one of the site's days, and is left out of all its figures. A site that would have had
+days, but is closed on them all, is reported like one with no events, and its worst size reads
+`closed`. Outages aren't events, so they move neither the period nor a site's first event.
+
+A site that's shut for only part of a day has a full day. So leave regular nightly closing out of
+the file, or the site will read as always filled.
+
+A size's *outage days* are those of its full days on which parcels alone never made it unavailable.
+Where they're most of its full days, a repair might do instead of a new column. Their losses count,
+and rank, like any others. With `--outages`, the CSV ends with `outage_days`, and the example gives
+
+    Demand by size
+    Site     Size  Full days  Seen     Lost   Demand  Outage days
+    Kiosk    L         14/14     8  >= 0.00  >= 8.00            0
+    Station  S          2/13    33     2.63    35.63            0
+    Station  L          4/13     8     1.75     9.75            0
+    Library  S          0/14    15     0.00    15.00            0
+    Library  L          2/14     5     0.95     5.95            2
+
 ## Warnings
 Warnings go to standard error, and change neither the report nor the exit code.
 
 Days with no event at any site still count, so each run of seven or more gets a warning, whether
 it's inside the log or after its last event. Days before the log's first event count for no site,
-and get none.
+and get none. A date on which every listed site is closed doesn't count toward the seven.
 
 A site's days also count when it alone goes quiet. After its first event, each of its silences gets
-a warning if it holds seven or more of the period's dates on which another site has an event. A
-shorter silence gets none.
+a warning if it holds seven or more of the period's dates on which another site has an event, and it
+isn't closed. A shorter silence gets none. For both warnings, the seven needn't be in a row.
 
     site Station has no event between 2026-03-04 and 2026-03-13, and those days count
     site Station has no event after 2026-03-06, and those days count
 
-A compartment is *unused* if it has no event in the whole log, and it still counts as empty. Suppose
-that a site's unused compartments were left out of the file. If a size that still had a row would
-then go from no full days to seven or more, one warning lists them all. A door that breaks or is
-added partway through the log has events, so it gets none.
+A compartment is *unused* if it has no event in the whole log, and it still counts as empty unless
+it's out of service. Suppose that a site's unused compartments were left out of the file, and it
+kept the same days. If a size that still had a row would then go from no full days to seven or more,
+one warning lists them all. A door that breaks or is added partway through the log has events, so it
+gets none.
 
     site Station has compartments that may be out of service: L1, L2
 
 The warnings about the whole log come first. Each site's follow, in the order of the sites' names.
 
 ## How it estimates
-A size is unavailable while it and every larger size are full, and a day with any such time is a
-*full day*. For each size, daily demand is Poisson, and its mean is a level for the site times a
-weekday effect that the sites share. These are fitted by maximum likelihood, with a full day
-meaning "at least this many". The loss is the expected demand beyond the deposits on the full days.
+A size is unavailable while each compartment of that size or larger is full or out of service, and a
+day with any such time is a *full day*. For each size, daily demand is Poisson, and its mean is a
+level for the site times a weekday effect that the sites share. These are fitted by maximum
+likelihood, with a full day meaning "at least this many". The loss is the expected demand beyond the
+deposits on the full days.
 
 **Losses can be overstated.** In a simulation with one size and no pickups during deliveries, the
 total was within 1% of the truth. With three sizes that overflowed, and pickups during deliveries,
 it was about 50% too high, though the sites came out in the right order. In another such simulation
 it was 75% too high.
 
-**They can be understated too.** A compartment that's listed but out of service counts as free, and
-a site that has closed or stopped reporting counts as having no demand. The warnings catch only some
-of these. Leave such compartments out of the file, and such days out of the period.
+**They can be understated too.** Unless `--outages` says otherwise, a broken door counts as free,
+and a site that has shut or stopped reporting counts as having no demand. The warnings catch only
+some of these.
 
 ## How it ranks
 Sites that *always filled* come first, then those that are *too full to estimate*, and then the rest.
@@ -104,22 +152,29 @@ lost the most.
 
 The log can't tell a weekday without deliveries from one that happened to be quiet. So a log of only
 a week or so can mark a quiet site, and one holiday with room on a delivery weekday takes the mark
-away. So does one stray deposit on another weekday, and the site may then be too full to estimate. A
-site with an estimate for even one size ranks with the rest, so look at every site that has a `>=`.
+away, unless it's in `--outages`. So does one stray deposit on another weekday, and the site may
+then be too full to estimate. A site with an estimate for even one size ranks with the rest, so look
+at every site that has a `>=`.
 
 ## What's proved
-The proofs start from each site's deposits and pickups, and end at the figures that the report is
-given. Reading the files and printing are outside them.
+The proofs start from each site's deposits, pickups and outages, and end at the figures that the
+report is given. Reading the files and printing are outside them.
 
-- A compartment's history is accepted exactly when its deposits and pickups can take turns, so no
+- A compartment's deposits and pickups are paired exactly when they can take turns, so no
   compartment ever holds two parcels. It's full from each deposit to that parcel's pickup, or for
   good if there's none, and from before the log only if its events need that.
-- A size is unavailable at exactly the times when every compartment of that size or larger is full,
-  and a site's full days are exactly those of its days that have such a time.
+- No history is accepted that has a deposit during an outage of its compartment or its site. That
+  no other deposit is rejected as out of service is only tested.
+- A size is unavailable at exactly the times when every compartment of that size or larger is full
+  or out of service, and a site's full days are exactly those of its days that have such a time. Its
+  outage days are exactly those of them on which parcels alone never made it unavailable.
+- A site's days are exactly the period's from its first event on, apart from those that it's closed
+  on. It's marked as closed exactly when that takes all of them, and there was at least one.
 - The period is the log's, apart from `--from` and `--to`. Its days follow one another with no gap or
   overlap, and stop at its end. Each deposit during them is counted on exactly one, even at a site
-  that opened late. For the years 1 to 9998, a time whose date is in the period is on one of those
-  days. That each day has the right midnights and weekday is only tested.
+  that opened late or has closed days, so no outage changes the deposits seen. For the years 1 to
+  9998, a time whose date is in the period is on one of those days. That each day has the right
+  date, midnights and weekday is only tested.
 - No period of more than 7,305 days is accepted.
 - Estimated demand is the deposits counted plus the loss, and so is never below them.
 - A size with no full days has lost nothing. One whose days were all full gets only its deposits, as
@@ -131,11 +186,13 @@ given. Reading the files and printing are outside them.
   others that have days and only lower bounds, and then the rest. These two groups are each in order
   of weekly loss. That's the sum of a site's losses, times 7, over its days, to the nearest
   hundredth.
-- Given the dates that have events, each run of seven or more days that count and have none is
-  found once, with the dates of the events beside it. No shorter run is.
+- Given the dates that have events, a silence of the whole log is found, once, exactly when it holds
+  seven or more of the period's dates on which not every site is closed. It has the dates of the
+  events beside it.
 - Given those dates and a site's own, a silence of that site is found exactly when it holds seven or
-  more of the period's dates that have events, and has the dates of the site's events beside it. So
-  seven counted days in a row on which only other sites have events are always within one.
+  more of the period's dates that have events and on which it isn't closed. It has the dates of the
+  site's events beside it. So seven counted days in a row on which only other sites have events are
+  always within one.
 - A site's unused compartments are named, all of them and no others, exactly when they meet the rule
   above.
 
@@ -145,11 +202,11 @@ failed, the command would stop without a report.
 
 ## What's only tested
 The whole command is compared with simple models, on generated logs with shuffled rows. These have
-ties, weekly routines, late openings, unused doors, `--from` and `--to`, and seven kinds of clock
-change.
+ties, weekly routines, late openings, unused doors, outages, `--from` and `--to`, and seven kinds of
+clock change.
 
-- Reading the files, giving each row to its compartment and size, and collecting the dates. So it's
-  only tested that the order of the rows doesn't matter.
+- Reading the files, giving each row to its compartments and size, and collecting the dates. So it's
+  only tested that the order of the rows doesn't matter, and where an outage begins and ends.
 - The loss of a size that filled on some days but not always, and whether it's a lower bound. Both
   are compared with a slow fit by another method, the loss to its last printed digit. The fit is
   also tested against exact sums, the likelihood's definition and simulated lockers whose true
