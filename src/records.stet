@@ -224,6 +224,15 @@ pub fn Records.into_sites(take self) -> List<Site> {
 
 // `everywhere` has the outages of every site.
 fn SiteLog.rebuild(edit self, name: Str, everywhere: [Span]) -> Site {
+  // Any mix of rows can close a site, and nothing else does.
+  claim if succeeds {
+    every moment: Moment {
+      covers(result.closures, moment)
+        == (covers(everywhere, moment)
+          or occupancy.are_all_out(result.compartments, old @outages, moment))
+    }
+  }
+
   shut = spans.union(@outages, everywhere)
   spec logged = @compartments
   deposits = replace(edit @deposits, [])
