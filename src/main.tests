@@ -1435,6 +1435,7 @@ fn hundredths(figure: Str) -> Int {
 fn figure(amount: Int) -> Text { "{amount / 100}.{(amount % 100).zero_pad(2)}" }
 
 test "each loss matches a plain fit, to the last digit" (seed: u16) with scenarios {
+  set_time_limit(120s)
   drawn = draw_network(seed)
   with_report(drawn, seed, (_, rows) => {
     for size, name in network.size_names {
