@@ -1,7 +1,10 @@
 # Notes
 
 ## Open questions about the spec
-None.
+- What should `--daily-limit N` do with a day that had more than N deposits of one size? Its ticket
+  says to cut any day's demand to N, but that would be below the deposits seen, against rule 3. So
+  such a day is cut only as far as its deposits. It loses nothing, and takes nothing off another
+  day's loss. Demand can then be more than N times the days, with no warning.
 
 ## Rules that must always hold
 1. A log that puts two parcels in one compartment is rejected, and a log that's consistent with
@@ -9,7 +12,7 @@ None.
    clocks show twice is the first.
 2. A size counts as unavailable only when each compartment of that size or larger is full or out of
    service.
-3. Estimated demand is never below the deposits actually seen.
+3. Estimated demand is never below the deposits actually seen, on any day, whatever the daily limit.
 4. A site that always filled, on every day of its delivery weekdays, gets only a lower bound, and
    never ranks below a site that didn't.
 5. A size that was never unavailable has lost nothing.
@@ -29,6 +32,9 @@ None.
 14. A closed day adds nothing to a site's days or its loss, and no outage changes the deposits seen
     in a log that's accepted.
 15. Without `--outages`, nothing is out of service or closed, and the report has no outage days.
+16. A daily limit never raises a loss, and one that no day's demand exceeds changes nothing.
+17. A daily limit changes no site's days, full days, outage days or lower bound marks.
+18. Without `--daily-limit`, no day's demand is cut.
 
 ## Other rules
 - Any full day means "at least this many", however long it was full.
@@ -75,5 +81,9 @@ None.
 - A weekday on which no site got a size, though one that gets it had room, loses nothing of that
   size. Nor does a site that never got the size, though it had room on a weekday when others did.
   But a size that always filled is a lower bound even then.
+- A daily limit is written in digits alone, so `+5` and `5.0` are refused. It may be of any size.
+- A full day that has no estimate still loses nothing under a daily limit, and still makes its size a
+  lower bound, even if its deposits reached the limit.
+- A size that had a full day can be a site's worst, even if the daily limit cuts its loss to 0.
 - Among sites with the same weekly loss, those that had a full day come first, then those with more
   deposits a week, and then they go by name.
