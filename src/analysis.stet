@@ -1,7 +1,7 @@
 // Fits each size from all the sites' days, and then makes each site's estimates.
 import time
 import ./days { Day, Observation, Weekday, are_consecutive, is_during }
-import ./estimate { Estimate }
+import ./estimate { DailyLimit, Estimate }
 import ./evidence { Week }
 import ./facts
 import ./model { Rates }
@@ -49,7 +49,12 @@ pub spec fn SizeEstimate.is_true_of(self, site: Site, calendar: [Day]) -> Bool {
     and if @always_filled { found.lost == 0 and found.is_lower_bound }
 }
 
-pub fn analyze(sites: [Site], size_count: Size, calendar: [Day]) -> List<SiteEstimate> {
+pub fn analyze(
+  sites: [Site],
+  size_count: Size,
+  calendar: [Day],
+  limit: DailyLimit?,
+) -> List<SiteEstimate> {
   require every site in sites { site.deposits.size == size_count }
   proved require are_consecutive(calendar)
   claim result.size == sites.size
@@ -58,7 +63,7 @@ pub fn analyze(sites: [Site], size_count: Size, calendar: [Day]) -> List<SiteEst
   // A site's days are worked out again after the fit, so that only one site's are in memory.
   rates = List.filled_by(size_count, size => fit_size(sites, size, calendar))
   List.filled_by(sites.size, index => {
-    estimate_site(sites[index], rates.map(by_site => by_site[index]), calendar)
+    estimate_site(sites[index], rates.map(by_site => by_site[index]), calendar, limit)
   })
 }
 
@@ -89,7 +94,7 @@ fn week_of(site: Site, size: Size, calendar: [Day]) -> Week {
 }
 
 // `rates` has the site's rates for each size.
-fn estimate_site(site: Site, rates: [Rates], calendar: [Day]) -> SiteEstimate {
+fn estimate_site(site: Site, rates: [Rates], calendar: [Day], limit: DailyLimit?) -> SiteEstimate {
   proved require are_consecutive(calendar)
   proved require rates.size == site.deposits.size
     and every size in 0..rates.size { facts.admit_no_ceiling(rates[size], site, size, calendar) }
@@ -103,7 +108,7 @@ fn estimate_site(site: Site, rates: [Rates], calendar: [Day]) -> SiteEstimate {
     invariant every part in sizes { part.size < size and part.is_true_of(site, calendar) }
 
     if has_size(site, size) {
-      sizes.push(estimate_size(site, size, rates[size], deliveries, calendar))
+      sizes.push(estimate_size(site, size, rates[size], deliveries, calendar, limit))
     }
   }
 
@@ -117,6 +122,7 @@ fn estimate_size(
   rates: Rates,
   deliveries: [Weekday],
   calendar: [Day],
+  limit: DailyLimit?,
 ) -> SizeEstimate {
   proved require are_consecutive(calendar)
   proved require facts.has_size(site, size), facts.admit_no_ceiling(rates, site, size, calendar)
@@ -136,7 +142,7 @@ fn estimate_size(
 
   always_filled = days.always_filled(observed, deliveries)
   prove always_filled == facts.always_filled(site, size, calendar)
-  var found = estimate.estimate(observed, rates)
+  var found = estimate.estimate(observed, rates, limit)
   spec served = facts.days_of(site, calendar)
   prove observed.size == served.size
   prove found.full_days == served.count(day => facts.was_full(site, size, day))

@@ -8,7 +8,7 @@ const monday = time.Date { year: 2026, month: 3, day: 2 }
 fn at(day: Int, hour: Int) -> Moment { monday.start_of_day() + 24h * day + 1h * hour }
 
 fn analyze_fortnight(sites: [Site]) -> List<SiteEstimate> {
-  analyze(sites, 3, days.calendar(monday, monday.with_day(15), zone.Zone.new_utc()))
+  analyze(sites, 3, days.calendar(monday, monday.with_day(15), zone.Zone.new_utc()), none)
 }
 
 // Its one medium compartment holds a small parcel from 9 to 17 on each of these days.

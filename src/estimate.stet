@@ -10,6 +10,9 @@ pub type Parcels = Hundredths where it >= 0
 
 pub fn whole(count: Size) -> Parcels { Hundredths.units(100 * count) }
 
+// The most parcels of one size that a van can bring to a site in a day.
+pub type DailyLimit = Size where it >= 1
+
 pub data Estimate {
   full_days: Size,
   seen: Size,
@@ -31,7 +34,7 @@ pub spec fn say_nothing_of(rates: Rates, days: [Observation]) -> Bool {
   }
 }
 
-pub fn estimate(days: [Observation], rates: Rates) -> Estimate {
+pub fn estimate(days: [Observation], rates: Rates, limit: DailyLimit?) -> Estimate {
   claim result.seen == days.sum(day => day.deposits)
   claim result.full_days == days.count(day => day.is_full)
   claim result.is_lower_bound
@@ -63,13 +66,20 @@ pub fn estimate(days: [Observation], rates: Rates) -> Estimate {
 
     if not day.is_full { continue }
     if rates[day.weekday] is some(rate) {
-      excess += poisson.tail(rate, day.deposits).excess
+      excess += cut_loss(poisson.tail(rate, day.deposits).excess, day.deposits, limit)
     } else {
       is_lower_bound = true
     }
   }
 
   Estimate { full_days, seen, lost: rounded(excess), is_lower_bound }
+}
+
+// Cuts one day's loss so that its demand is within the limit. Deposits beyond the limit did come,
+// so they still count, and the day loses nothing.
+fn cut_loss(loss: F64, deposits: Size, limit: DailyLimit?) -> F64 {
+  most = limit else return loss
+  min(loss, F64(max(most - deposits, 0)))
 }
 
 fn rounded(excess: F64) -> Parcels {

@@ -10,6 +10,7 @@ import tzdata
 import unicode
 import ./analysis
 import ./days { Day }
+import ./estimate { DailyLimit }
 import ./period { Period, Silence }
 import ./ranking
 import ./records { CompartmentRow, EventRow, OutageRow, Records, Rejection, Site }
@@ -25,6 +26,7 @@ data Options {
   zone: Text = "UTC",  // the sites' time zone, such as Europe/Paris
   from: time.Date?,  // the first day to analyze (the log's first by default)
   to: time.Date?,  // the last day to analyze (the log's last by default)
+  daily_limit: Text?,  // cut each size's demand at a site to N a day, but never below its deposits
   csv: Bool,  // print CSV, with a row for each site and size
 }
 
@@ -35,7 +37,8 @@ Options is cli.Cli {
   sizes as "--sizes NAMES",
   zone as "--zone ZONE",
   from as "--from DATE",
-  to as "--to DATE"
+  to as "--to DATE",
+  daily_limit as "--daily-limit N"
 }
 
 // Each of these holds the message for the user.
@@ -48,6 +51,13 @@ fn parse_sizes(list: Str) -> List<Text> {
   }
 
   names
+}
+
+// A number that's too large for a Size is read as the largest, since neither would cut any day.
+fn parse_limit(option: Text?) -> DailyLimit? {
+  digits = try option
+  if digits.bytes.parse_size_clamped() is some(limit) and limit >= 1 { return limit }
+  fail Failure.cannot_start("--daily-limit needs a whole number, 1 or more")
 }
 
 // Passes each row of a CSV file to `add`, with its line number.
@@ -145,6 +155,7 @@ fn warn(message: Str) {
 
 fn run(options: Options) {
   size_names = parse_sizes(options.sizes)
+  limit = parse_limit(options.daily_limit)
   local = tzdata.load(options.zone)
     else fail Failure.cannot_start("--zone: \"{options.zone}\" isn't a time zone")
 
@@ -167,7 +178,7 @@ fn run(options: Options) {
     warn_of_unused(site, calendar)
   }
 
-  ranked = ranking.rank_sites(sites, size_names.size, calendar)
+  ranked = ranking.rank_sites(sites, size_names.size, calendar, limit)
   has_outages = options.outages is not none
   output = if options.csv {
     report.as_csv(ranked, size_names, has_outages)

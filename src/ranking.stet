@@ -1,7 +1,7 @@
 // Orders the sites by how much they need another column of doors.
 import ./analysis { SiteEstimate }
 import ./days { Day, are_consecutive }
-import ./estimate { Estimate, Parcels }
+import ./estimate { DailyLimit, Estimate, Parcels }
 import ./facts
 import ./records { Site }
 
@@ -66,7 +66,12 @@ pub fn Standing.worst_size(self) -> Size? {
 }
 
 // Estimates every site's losses, and ranks the sites. Those that tie keep their order.
-pub fn rank_sites(sites: [Site], size_count: Size, calendar: [Day]) -> List<Standing> {
+pub fn rank_sites(
+  sites: [Site],
+  size_count: Size,
+  calendar: [Day],
+  limit: DailyLimit?,
+) -> List<Standing> {
   proved require are_consecutive(calendar)
   claim result.size == sites.size
   claim every site in sites {
@@ -80,7 +85,7 @@ pub fn rank_sites(sites: [Site], size_count: Size, calendar: [Day]) -> List<Stan
   claim is_ranked(result)
   claim no_unknown_loss_sinks(result)
 
-  rank(analysis.analyze(sites, size_count, calendar).map(site => Standing.of(site)))
+  rank(analysis.analyze(sites, size_count, calendar, limit).map(site => Standing.of(site)))
 }
 
 // A site that always filled is never below one that didn't, and never passes for an estimate. This
