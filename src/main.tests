@@ -1612,13 +1612,12 @@ fn hundredths(figure: Str) -> Int {
 
 fn figure(amount: Int) -> Text { "{amount / 100}.{(amount % 100).zero_pad(2)}" }
 
-test "each loss matches a plain fit, to the last digit" (seed: u16) with scenarios {
-  set_time_limit(120s)
-  drawn = draw_network(seed)
+fn check_losses(drawn: Network, seed: Int) {
   with_report(drawn, seed, (_, rows) => {
     for size, name in network.size_names {
       lockers = drawn.lockers.filter(locker => locker.has_size(size))
-      for at, loss in plain_fit.losses(lockers.map(locker => drawn.records(locker, size))) {
+      records = lockers.map(locker => drawn.records(locker, size))
+      for at, loss in plain_fit.losses(records, drawn.daily_limit) {
         row = rows.first_where(row => row[1] == lockers[at].name and row[2] == name)
         some([_, _, _, _, _, seen, lost, demand, kind, ..]) = row else panic("it has a row")
         expect (F64(hundredths(lost)) - 100.0 * loss.parcels).abs() <= 0.501
@@ -1628,6 +1627,11 @@ test "each loss matches a plain fit, to the last digit" (seed: u16) with scenari
       }
     }
   })
+}
+
+test "each loss matches a plain fit, to the last digit" (seed: u16) with scenarios {
+  set_time_limit(120s)
+  check_losses(draw_network(seed), seed)
 }
 
 // A site's line in the ranking, without its rank, and what decides its place.
@@ -1668,8 +1672,7 @@ fn expected_entry(drawn: Network, locker: network.Locker, sizes: [List<Text>]) -
   }
 }
 
-test "every site has the rank and the line that its sizes add up to" (seed: u16) with scenarios {
-  drawn = draw_network(seed)
+fn check_ranking(drawn: Network, seed: Int) {
   with_report(drawn, seed, (lines, rows) => {
     entries = drawn.lockers.map(locker => {
       expected_entry(drawn, locker, rows.filter(row => row[1] == locker.name))
@@ -1680,6 +1683,58 @@ test "every site has the rank and the line that its sizes add up to" (seed: u16)
       expect rows.all(row => (row[0] == "{at + 1}") == (row[1] == entry.site))
       if entry.line.ends_with("(always filled)") { expect entry.line.contains(">= 0.00 >= 0.00") }
     }
+  })
+}
+
+test "every site has the rank and the line that its sizes add up to" (seed: u16) with scenarios {
+  check_ranking(draw_network(seed), seed)
+}
+
+// The limit has nothing to do with the clocks, so the seed picks one kind.
+fn draw_limited_network(seed: Int) -> Network {
+  var drawn = Network.draw(Clocks.all[seed % Clocks.all.size], seed)
+  if each(false, true) { drawn.add_outages(seed) }
+  drawn.add_daily_limit(seed)
+  drawn
+}
+
+test "the losses and the ranking match the model under a daily limit" (seed: u16) with scenarios {
+  set_time_limit(120s)
+  drawn = draw_limited_network(seed)
+  check_losses(drawn, seed)
+  check_ranking(drawn, seed)
+}
+
+test "a daily limit never raises a loss, and changes no count, mark or warning" (seed: u16)
+    with scenarios {
+  drawn = draw_limited_network(seed)
+  with_report(drawn, seed, (_, rows) => {
+    plain = run_command("doors log --csv {Network { ..drawn, daily_limit: none }.options()}")
+    expect run_command("doors log {drawn.options()}").stderr == plain.stderr
+    uncut = csv.rows(plain.stdout, ',')[1..].sorted_by(row => (row[1], row[2]))
+    expect rows.size == uncut.size
+    for at, row in rows.sorted_by(row => (row[1], row[2])) {
+      expect row[1..6] == uncut[at][1..6] and row[8..] == uncut[at][8..]
+      expect 0 <= hundredths(row[6]) <= hundredths(uncut[at][6])
+    }
+  })
+}
+
+test "the lowest limit that no day's demand exceeds changes nothing" (seed: u16) with scenarios {
+  set_time_limit(120s)
+  drawn = Network { ..draw_limited_network(seed), daily_limit: none }
+  var peak = 1.0
+  for size in 0..network.size_names.size {
+    lockers = drawn.lockers.filter(locker => locker.has_size(size))
+    for loss in plain_fit.losses(lockers.map(locker => drawn.records(locker, size)), none) {
+      peak = max(peak, loss.peak)
+    }
+  }
+
+  with_tool(() => {
+    write_network(drawn, seed)
+    command = "doors log {drawn.options()}"
+    expect run_command("{command} --daily-limit {peak.ceil()}") == run_command(command)
   })
 }
 

@@ -57,6 +57,7 @@ pub data Network {
   from: Int?,
   to: Int?,
   outages: Text? = none,  // the file
+  daily_limit: Int? = none,
 }
 
 // The chances are those of one door being used in one tick.
@@ -122,6 +123,14 @@ pub fn Network.add_unused_doors(edit self, seed: Int) {
       locker.doors.push(door_with(rng.below(3), [], List.filled(tick_count, false)))
     }
   }
+}
+
+// Sets the limit near some full day's deposits, so that days fall on both sides of it.
+pub fn Network.add_daily_limit(edit self, seed: Int) {
+  var rng = random.new(seed)
+  days = @lockers.flat_map(locker => [0, 1, 2].flat_map(size => @records(locker, size)))
+  near = rng.choice(days.filter(day => day.is_full))?.deposits else 0
+  @daily_limit = max(near + pick(edit rng, [-1, 0, 1, 2]), 1)
 }
 
 // Puts doors, sites or everything out of service, and takes away the parcels that can't go in.
@@ -246,6 +255,7 @@ pub fn Network.options(self) -> Text {
   if @from is some(day) { options.add(" --from {date_text(day)}") }
   if @to is some(day) { options.add(" --to {date_text(day)}") }
   if @outages is not none { options.add(" --outages outages") }
+  if @daily_limit is some(limit) { options.add(" --daily-limit {limit}") }
   options
 }
 

@@ -2,22 +2,28 @@
 // takes Newton's steps, this fills in each full day's expected demand and rescales, over and over.
 import ./network { Record }
 
-pub data Loss { parcels: F64, is_lower_bound: Bool }
+// `peak` is the largest demand on any day, before it's cut.
+pub data Loss { parcels: F64, is_lower_bound: Bool, peak: F64 }
 
 // `sites` has each site's days.
-pub fn losses(sites: [List<Record>]) -> List<Loss> {
+pub fn losses(sites: [List<Record>], daily_limit: Int?) -> List<Loss> {
   linked = sites.map(days => linked_weekdays(sites, days))
   rates =
     fit(List.filled_by(sites.size, at => sites[at].filter(day => linked[at].has(day.weekday))))
   List.filled_by(sites.size, at => {
-    var loss = Loss { parcels: 0.0, is_lower_bound: sites[at].all(day => day.is_full) }
-    if loss.is_lower_bound { return loss }
-    for day in sites[at].filter(day => day.is_full) {
+    var loss = Loss { parcels: 0.0, is_lower_bound: sites[at].all(day => day.is_full), peak: 0.0 }
+    for day in sites[at] {
+      seen = F64(day.deposits)
+      var demand = seen
       if linked[at].has(day.weekday) {
-        loss.parcels += expected_demand(day, rates.on(at, day)) - F64(day.deposits)
-      } else if not has_no_demand(sites, sites[at], day.weekday) {
+        demand = expected_demand(day, rates.on(at, day))
+      } else if day.is_full and not has_no_demand(sites, sites[at], day.weekday) {
         loss.is_lower_bound = true
       }
+
+      loss.peak = max(loss.peak, demand)
+      if daily_limit is some(limit) and demand > F64(limit) { demand = F64(limit) }
+      if demand > seen { loss.parcels += demand - seen }
     }
 
     loss
