@@ -132,6 +132,14 @@ fn estimate_size(
 
   claim result.size == size and result.is_true_of(site, calendar)
 
+  // The limit has no say in the mark.
+  claim result.estimate.is_lower_bound
+    == (result.always_filled
+      or result.estimate.full_days == facts.days_of(site, calendar).size
+      or any day in facts.days_of(site, calendar) {
+        facts.was_full(site, size, day) and rates[day.weekday] is none
+      })
+
   observed = observe(site, size, calendar)
 
   // A size that always filled has no rate above 0, so nothing is counted as lost.

@@ -78,6 +78,20 @@ pub fn estimate(days: [Observation], rates: Rates, limit: DailyLimit?) -> Estima
 // Cuts one day's loss so that its demand is within the limit. Deposits beyond the limit did come,
 // so they still count, and the day loses nothing.
 fn cut_loss(loss: F64, deposits: Size, limit: DailyLimit?) -> F64 {
+  claim if limit is none { identical(result, loss) }
+  claim if limit is some(most) and loss >= 0.0 {
+    if deposits >= most {
+      result == 0.0
+    } else if loss > F64(most - deposits) {
+      result == F64(most - deposits)
+    } else {
+      result == loss
+    }
+  }
+
+  // A limit never raises a day's loss, nor takes its demand below its deposits.
+  claim if loss >= 0.0 { 0.0 <= result <= loss }
+
   most = limit else return loss
   min(loss, F64(max(most - deposits, 0)))
 }
