@@ -70,3 +70,16 @@ for row in rows:
     assert int(found["days"]) == DAYS - DAYS // 7
     assert (found["seen"], found["lost"]) == (row["seen"], row["lost"])
     assert found["outage_days"] == found["full_days"]
+
+# Now the vans hold only as many parcels as a site has working doors.
+command += ["--outages", "outages.csv", "--daily-limit"]
+output_within = subprocess.check_output(command + [str(DOORS)], text=True)
+limited = {row["site"]: row for row in csv.DictReader(output_within.splitlines())}
+for site, uncut in with_outages.items():
+    found = limited[site]
+    assert all(found[name] == uncut[name] for name in ["days", "full_days", "seen", "kind"])
+    assert 0 <= float(found["lost"]) <= float(uncut["lost"])
+    assert float(found["demand"]) <= DOORS * int(found["days"])
+
+assert sum(float(row["lost"]) for row in limited.values()) < estimated
+assert subprocess.check_output(command + ["1000"], text=True) == output
