@@ -42,6 +42,7 @@ The files are CSV with a header. Rows may be in any order, and other columns are
 | `--sizes A,B,C` | The names of the sizes, smallest first. The default is `XS,S,M,L,XL`. |
 | `--zone Europe/Paris` | Where days begin and end, and how to read a time with no offset. The default is UTC, even if the log's times have offsets. |
 | `--from 2026-03-09`, `--to 2026-03-15` | The days to analyze. The default is the whole log. Use them to leave out a partial first or last day. |
+| `--daily-limit N` | The most parcels of one size that a van can bring to a site in a day. See [Daily limit](#daily-limit). |
 | `--csv` | Print CSV, with a row for each site and size. |
 
 A local time that the clocks show twice is read as the first. A log with events in that hour needs
@@ -98,6 +99,23 @@ and rank, like any others. With `--outages`, the CSV ends with `outage_days`, an
     Library  S          0/14    15     0.00    15.00            0
     Library  L          2/14     5     0.95     5.95            2
 
+## Daily limit
+More doors can't win parcels that a van couldn't bring. `--daily-limit N`, a whole number of 1 or
+more, is the most that it can. The same N applies to every site, to each size by itself, and to each
+day, even an outage day.
+
+A size's demand on a day is its deposits plus that day's estimated loss, and where that's more than
+N, it's cut to N. With a limit of 6, a day with 4 deposits and a loss of 2.6 has a demand of 6, and
+one with 4 deposits and a loss of 1.3 keeps its 5.3. Only the sums over the days are rounded.
+
+Deposits are never cut. A day that had more than N keeps them all and loses nothing, so a limit
+that's too low hides losses, and there's no warning of that.
+
+The limit applies after the fit. The totals, the worst size and the ranking go by the cut figures,
+but days, full days, outage days and `>=` marks stay as they are. So a site that always filled still
+comes first. With `--daily-limit 4`, the first example's Station loses 1.00 small parcels in place
+of 2.56, and its worst size becomes L.
+
 ## Warnings
 Warnings go to standard error, and change neither the report nor the exit code.
 
@@ -127,7 +145,7 @@ A size is unavailable while each compartment of that size or larger is full or o
 day with any such time is a *full day*. For each size, daily demand is Poisson, and its mean is a
 level for the site times a weekday effect that the sites share. These are fitted by maximum
 likelihood, with a full day meaning "at least this many". The loss is the expected demand beyond the
-deposits on the full days.
+deposits on the full days, up to any daily limit.
 
 **Losses can be overstated.** In a simulation with one size and no pickups during deliveries, the
 total was within 1% of the truth. With three sizes that overflowed, and pickups during deliveries,
@@ -177,6 +195,11 @@ report is given. Reading the files and printing are outside them.
   date, midnights and weekday is only tested.
 - No period of more than 7,305 days is accepted.
 - Estimated demand is the deposits counted plus the loss, and so is never below them.
+- Given a day's estimated loss, a daily limit cuts its demand to the limit, or to its deposits if
+  those are more, and leaves a day that's within the limit as it is. So it never raises a day's loss
+  or makes it negative. That the same holds of the rounded sums is only tested.
+- Given the fit, no daily limit changes a site's days, full days, outage days, deposits or lower
+  bounds.
 - A size with no full days has lost nothing. One whose days were all full gets only its deposits, as
   a lower bound. A site's total is a lower bound exactly when one of its sizes is.
 - A size or a site is marked as always filled exactly when its history meets the rule above, with
@@ -202,8 +225,8 @@ failed, the command would stop without a report.
 
 ## What's only tested
 The whole command is compared with simple models, on generated logs with shuffled rows. These have
-ties, weekly routines, late openings, unused doors, outages, `--from` and `--to`, and seven kinds of
-clock change.
+ties, weekly routines, late openings, unused doors, outages, daily limits, `--from` and `--to`, and
+seven kinds of clock change.
 
 - Reading the files, giving each row to its compartments and size, and collecting the dates. So it's
   only tested that the order of the rows doesn't matter, and where an outage begins and ends.
@@ -211,6 +234,8 @@ clock change.
   are compared with a slow fit by another method, the loss to its last printed digit. The fit is
   also tested against exact sums, the likelihood's definition and simulated lockers whose true
   losses are known.
+- Reading `--daily-limit`, and applying it to each day of each size. The cut losses are compared with
+  the slow fit's, and the report with the one that has no limit.
 - Which size is the worst, and the order of sites with the same weekly loss.
 - Printing the report, its `>=` marks and the warnings, and the exit codes. The warnings are
   compared with a model's, in order, so one that isn't due fails just as one that's missing does.
