@@ -82,8 +82,8 @@
   size. Nor does a site that never got the size, though it had room on a weekday when others did.
   But a size that always filled is a lower bound even then.
 - A daily limit is written in digits alone, so `+5` and `5.0` are refused. It may be of any size.
-- A full day that has no estimate still loses nothing under a daily limit, and still makes its size a
-  lower bound, even if its deposits reached the limit.
+- A full day that has no estimate still loses nothing under a daily limit, and still makes its size
+  a lower bound, even if its deposits reached the limit.
 - A size that had a full day can be a site's worst, even if the daily limit cuts its loss to 0.
 - Among sites with the same weekly loss, those that had a full day come first, then those with more
   deposits a week, and then they go by name.

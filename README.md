@@ -234,8 +234,8 @@ seven kinds of clock change.
   are compared with a slow fit by another method, the loss to its last printed digit. The fit is
   also tested against exact sums, the likelihood's definition and simulated lockers whose true
   losses are known.
-- Reading `--daily-limit`, and applying it to each day of each size. The cut losses are compared with
-  the slow fit's, and the report with the one that has no limit.
+- Reading `--daily-limit`, and applying it to each day of each size. The cut losses are compared
+  with the slow fit's, and the report with the one that has no limit.
 - Which size is the worst, and the order of sites with the same weekly loss.
 - Printing the report, its `>=` marks and the warnings, and the exit codes. The warnings are
   compared with a model's, in order, so one that isn't due fails just as one that's missing does.
