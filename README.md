@@ -175,49 +175,57 @@ then be too full to estimate. A site with an estimate for even one size ranks wi
 at every site that has a `>=`.
 
 ## What's proved
-The proofs start from each site's deposits, pickups and outages, and end at the figures that the
-report is given. Reading the files and printing are outside them.
+Each rule below is proved of the step that applies it, given what that step is handed. It's only
+tested that each step is handed the right things: every site, compartment and deposit in the files,
+each site's first event, the dates that have events, and the chosen period. Reading the files and
+printing the report are only tested too.
 
-- A compartment's deposits and pickups are paired exactly when they can take turns, so no
-  compartment ever holds two parcels. It's full from each deposit to that parcel's pickup, or for
-  good if there's none, and from before the log only if its events need that.
-- No history is accepted that has a deposit during an outage of its compartment or its site. That
-  no other deposit is rejected as out of service is only tested.
-- A size is unavailable at exactly the times when every compartment of that size or larger is full
-  or out of service, and a site's full days are exactly those of its days that have such a time. Its
-  outage days are exactly those of them on which parcels alone never made it unavailable.
-- A site's days are exactly the period's from its first event on, apart from those that it's closed
-  on. It's marked as closed exactly when that takes all of them, and there was at least one.
-- The period is the log's, apart from `--from` and `--to`. Its days follow one another with no gap or
-  overlap, and stop at its end. Each deposit during them is counted on exactly one, even at a site
-  that opened late or has closed days, so no outage changes the deposits seen. For the years 1 to
-  9998, a time whose date is in the period is on one of those days. That each day has the right
-  date, midnights and weekday is only tested.
-- No period of more than 7,305 days is accepted.
-- Estimated demand is the deposits counted plus the loss, and so is never below them.
-- Given a day's estimated loss, a daily limit cuts its demand to the limit, or to its deposits if
-  those are more, and leaves a day that's within the limit as it is. So it never raises a day's loss
-  or makes it negative. That the same holds of the rounded sums is only tested.
-- Given the fit, no daily limit changes a site's days, full days, outage days, deposits or lower
-  bounds.
-- A size with no full days has lost nothing. One whose days were all full gets only its deposits, as
-  a lower bound. A site's total is a lower bound exactly when one of its sizes is.
-- A size or a site is marked as always filled exactly when its history meets the rule above, with
-  its own delivery weekdays. The loss of such a size or site is a lower bound of 0, whatever the
-  other sites show.
-- The ranking keeps each site once. Those that always filled come first. Next come exactly those
-  others that have days and only lower bounds, and then the rest. These two groups are each in order
-  of weekly loss. That's the sum of a site's losses, times 7, over its days, to the nearest
-  hundredth.
-- Given the dates that have events, a silence of the whole log is found, once, exactly when it holds
-  seven or more of the period's dates on which not every site is closed. It has the dates of the
-  events beside it.
-- Given those dates and a site's own, a silence of that site is found exactly when it holds seven or
-  more of the period's dates that have events and on which it isn't closed. It has the dates of the
-  site's events beside it. So seven counted days in a row on which only other sites have events are
-  always within one.
+**The log**
+- A log in which a compartment holds two parcels, or takes one while it's out of service, is never
+  accepted. Nor is a period of more than 7,305 days. That a valid log and period are always accepted
+  is only tested.
+- A compartment is full from each deposit until that parcel's pickup, or for good if there's none.
+  It starts with a parcel in it only if its events make no sense otherwise.
+
+**Days**
+- The period is the log's, unless `--from` or `--to` changes it. Its days have no gap or overlap, and
+  stop at its end. That each has the right date, midnights and weekday is only tested.
+- Each deposit in the period is counted on exactly one day, even at a site that opened late or has
+  closed days. So no outage changes the deposits seen. This is proved for the years 1 to 9998.
+- A site's days are those of the period from its first event on, less those on which it's closed.
+  It's marked as closed exactly when it would have had days, but is closed on them all.
+- A size's full days are exactly those of the site's days on which, at some time, every compartment
+  of that size or larger was full or out of service. Its outage days are exactly the full days on
+  which parcels alone never filled all those compartments at once.
+
+**Losses**
+- Estimated demand is the deposits counted plus the loss, and is never below those deposits.
+- A size with no full days has lost nothing.
+- A size or a site is marked as always filled exactly when it meets the rule in
+  [How it ranks](#how-it-ranks). Its loss is then a lower bound of 0, whatever the other sites show.
+- A site's total is a lower bound exactly when one of its sizes is.
+
+**The daily limit**
+- A day that's over the limit is cut to the limit, or to its deposits if those are more. Any other
+  day stays as it is. So a limit never raises a day's loss, or makes it negative. That the report's
+  sums follow from this is only tested.
+- A limit changes no site's days, full days, outage days or deposits, nor whether it always filled.
+  That it changes no `>=` mark is proved where each size is estimated, and only tested from there on.
+
+**The ranking**
+- Each site is listed once. Those that always filled come first, then those that are too full to
+  estimate, and then the rest.
+- Within each group, sites go by their weekly loss. That's the sum of a site's losses, times 7, over
+  its days, to the nearest hundredth.
+
+**Warnings**
+- A silence of the whole log is found exactly when it holds seven or more of the period's dates, not
+  counting those on which every site is closed.
+- A site's silence is found exactly when it holds seven or more of the period's dates on which
+  another site has an event, not counting those on which it's closed.
+- Each silence is found once, with the dates of the events beside it.
 - A site's unused compartments are named, all of them and no others, exactly when they meet the rule
-  above.
+  in [Warnings](#warnings).
 
 ## What's checked at run time
 That the fit settles, and that its losses are finite and not negative. If one of these checks
@@ -228,8 +236,9 @@ The whole command is compared with simple models, on generated logs with shuffle
 ties, weekly routines, late openings, unused doors, outages, daily limits, `--from` and `--to`, and
 seven kinds of clock change.
 
-- Reading the files, giving each row to its compartments and size, and collecting the dates. So it's
-  only tested that the order of the rows doesn't matter, and where an outage begins and ends.
+- Reading the files, giving each row to its compartments and size, and passing the results from step
+  to step. So it's only tested that the order of the rows doesn't matter, and where an outage begins
+  and ends.
 - The loss of a size that filled on some days but not always, and whether it's a lower bound. Both
   are compared with a slow fit by another method, the loss to its last printed digit. The fit is
   also tested against exact sums, the likelihood's definition and simulated lockers whose true
