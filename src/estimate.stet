@@ -34,11 +34,27 @@ pub spec fn say_nothing_of(rates: Rates, days: [Observation]) -> Bool {
   }
 }
 
+// Returns the most deposits on any one day.
+pub fn busiest(days: [Observation]) -> Size {
+  claim every day in days { day.deposits <= result }
+  claim result == 0 or any day in days { day.deposits == result }
+
+  days.map(day => day.deposits).max() else 0
+}
+
+// Says that a full day has no rate, or would lose more than five times `peak`, by more than the
+// fit's own error.
+pub spec fn has_no_estimate(day: Observation, rates: Rates, peak: Size) -> Bool {
+  rate = rates[day.weekday] else return true
+  poisson.tail(rate, day.deposits).excess > 5.0 * F64(peak) * 1.00000001
+}
+
 pub fn estimate(days: [Observation], rates: Rates, limit: DailyLimit?) -> Estimate {
   claim result.seen == days.sum(day => day.deposits)
   claim result.full_days == days.count(day => day.is_full)
   claim result.is_lower_bound
-    == (days.all(day => day.is_full) or days.any(day => day.is_full and rates[day.weekday] is none))
+    == (days.all(day => day.is_full)
+      or days.any(day => day.is_full and has_no_estimate(day, rates, busiest(days))))
   claim if days.all(day => day.is_full) { result.is_lower_bound and result.lost == 0 }
   claim if days.size > 0 and not days.any(day => day.is_full) {
     result.lost == 0 and not result.is_lower_bound
@@ -48,6 +64,9 @@ pub fn estimate(days: [Observation], rates: Rates, limit: DailyLimit?) -> Estima
     result.lost == 0
       and if days.any(day => day.is_full and day.deposits > 0) { result.is_lower_bound }
   }
+
+  // However the fit came out, no day adds more than five times the busiest day's deposits.
+  tested claim result.lost.units <= 500 * busiest(days) * result.full_days
 
   seen = days.sum(day => day.deposits)
   full_days = days.count(day => day.is_full)

@@ -1738,6 +1738,44 @@ test "each loss matches a plain fit, to the last digit" (seed: u16) with scenari
   check_losses(draw_network(seed), seed)
 }
 
+// A drawn network's weekdays are much alike. Here each one is busy or nearly empty, with a few
+// stray days, so that the fit often has to scale up from one parcel.
+fn draw_lopsided(edit rng: random.Rng, site: Str) -> (Column, List<network.Record>) {
+  doors = [1, 2, 3, 12][rng.below(4)]
+  usual = List.filled_by(7, _ => [0, doors - 1, doors, doors][rng.below(4)])
+  days = List.filled_by(14, day => {
+    deposits = max(if rng.chance(0.15) { 1 } else { usual[day % 7] }, if day == 0 { 1 } else { 0 })
+    network.Record { weekday: day % 7, deposits, is_full: deposits == doors }
+  })
+
+  (Column { site, size: "M", doors, deposits: days.map(day => "{day.deposits}").join(" ") }, days)
+}
+
+test "on lopsided weeks, just the days beyond five times the busiest are left out" (seed: u16)
+    with scenarios {
+  set_time_limit(120s)
+  var rng = random.new(seed)
+  sites = ["A", "B", "C"].map(site => draw_lopsided(edit rng, site))
+  limit = if rng.chance(0.3) { some(rng.between(1, 15)) } else { none }
+  option = limit.map(most => " --daily-limit {most}") else ""
+  with_tool(() => {
+    write_columns(sites.map(site => site.0))
+    rows = csv.rows(run_command("doors log --to 2026-03-15 --csv{option}").stdout, ',')
+    for at, loss in plain_fit.losses(sites.map(site => site.1), limit) {
+      (column, days) = sites[at]
+      row = rows.first_where(row => row[1] == column.site) else panic("it has a row")
+      busiest = days.map(day => day.deposits).max() else panic("it has days")
+      expect hundredths(row[6]) <= 500 * busiest * days.count(day => day.is_full)
+      expect (F64(hundredths(row[6])) - 100.0 * loss.parcels).abs() <= 0.501
+      always_filled = days.all(day => {
+        day.is_full or days.all(other => other.weekday != day.weekday or other.deposits == 0)
+      })
+
+      expect (row[8] == "lower_bound") == (loss.is_lower_bound or always_filled)
+    }
+  })
+}
+
 // A site's line in the ranking, without its rank, and what decides its place.
 data Entry { site: Text, line: Text, order: (Int, Int, Bool, Int) }
 

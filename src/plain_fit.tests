@@ -12,12 +12,19 @@ pub fn losses(sites: [List<Record>], daily_limit: Int?) -> List<Loss> {
     fit(List.filled_by(sites.size, at => sites[at].filter(day => linked[at].has(day.weekday))))
   List.filled_by(sites.size, at => {
     var loss = Loss { parcels: 0.0, is_lower_bound: sites[at].all(day => day.is_full), peak: 0.0 }
+    busiest = F64(sites[at].map(day => day.deposits).max() else 0)
     for day in sites[at] {
       seen = F64(day.deposits)
       var demand = seen
       if linked[at].has(day.weekday) {
         demand = expected_demand(day, rates.on(at, day))
       } else if day.is_full and not has_no_demand(sites, sites[at], day.weekday) {
+        loss.is_lower_bound = true
+      }
+
+      // Neither fit is exact, so this allows for a loss that's just five times.
+      if demand - seen > 5.00000005 * busiest {
+        demand = seen
         loss.is_lower_bound = true
       }
 
