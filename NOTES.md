@@ -35,6 +35,8 @@
 16. A daily limit never raises a loss, and one that no day's demand exceeds changes nothing.
 17. A daily limit changes no site's days, full days, outage days or lower bound marks.
 18. Without `--daily-limit`, no day's demand is cut.
+19. No day adds more to a size's loss than five times its busiest day's deposits, and a day that's
+    left out for that always brings a `>=`.
 
 ## Other rules
 - Any full day means "at least this many", however long it was full.
@@ -81,6 +83,8 @@
 - A weekday on which no site got a size, though one that gets it had room, loses nothing of that
   size. Nor does a site that never got the size, though it had room on a weekday when others did.
   But a size that always filled is a lower bound even then.
+- The fit isn't exact, so a loss that's over five times the busiest day by no more than one part in
+  100 million counts as just five times, and is kept.
 - A daily limit is written in digits alone, so `+5` and `5.0` are refused. It may be of any size.
 - A full day that has no estimate still loses nothing under a daily limit, and still makes its size
   a lower bound, even if its deposits reached the limit.

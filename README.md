@@ -147,6 +147,16 @@ level for the site times a weekday effect that the sites share. These are fitted
 likelihood, with a full day meaning "at least this many". The loss is the expected demand beyond the
 deposits on the full days, up to any daily limit.
 
+A full day has *no estimate* if it has no days with room to be compared with. Nor has it one if its
+loss would be more than five times the most parcels of that size that the site took on one day of
+the period, since the log can't settle such a loss. That's judged after the fit, and before any
+daily limit. A day with no estimate loses nothing, and makes its size a lower bound. The size's
+other days still count. The note under the tables is the same for both kinds of day.
+
+**A loss below the five times can still rest on very few parcels,** and has no `>=`. A site that
+fills its two doors from Monday to Saturday for two weeks can be said to have lost 96.33, having
+seen 25, because it and one other site each got one Sunday parcel.
+
 **Losses can be overstated.** In a simulation with one size and no pickups during deliveries, the
 total was within 1% of the truth. With three sizes that overflowed, and pickups during deliveries,
 it was about 50% too high, though the sites came out in the right order. In another such simulation
@@ -201,6 +211,9 @@ printing the report are only tested too.
 **Losses**
 - Estimated demand is the deposits counted plus the loss, and is never below those deposits.
 - A size with no full days has lost nothing.
+- The loss that's taken for a day is never more than five times the size's busiest day's deposits.
+  A size with a full day that has no estimate is always a lower bound. That the report's sums keep
+  within the five times is only tested.
 - A size or a site is marked as always filled exactly when it meets the rule in
   [How it ranks](#how-it-ranks). Its loss is then a lower bound of 0, whatever the other sites show.
 - A site's total is a lower bound exactly when one of its sizes is.
@@ -239,10 +252,10 @@ seven kinds of clock change.
 - Reading the files, giving each row to its compartments and size, and passing the results from step
   to step. So it's only tested that the order of the rows doesn't matter, and where an outage begins
   and ends.
-- The loss of a size that filled on some days but not always, and whether it's a lower bound. Both
-  are compared with a slow fit by another method, the loss to its last printed digit. The fit is
-  also tested against exact sums, the likelihood's definition and simulated lockers whose true
-  losses are known.
+- The loss of a size that filled on some days but not always, and which of those days have no
+  estimate. The loss and its mark are compared with a slow fit by another method, to the last
+  printed digit, on lopsided weeks too. The fit is also tested against exact sums, the likelihood's
+  definition and simulated lockers whose true losses are known.
 - Reading `--daily-limit`, and applying it to each day of each size. The cut losses are compared
   with the slow fit's, and the report with the one that has no limit.
 - Which size is the worst, and the order of sites with the same weekly loss.

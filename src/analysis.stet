@@ -136,9 +136,7 @@ fn estimate_size(
   claim result.estimate.is_lower_bound
     == (result.always_filled
       or result.estimate.full_days == facts.days_of(site, calendar).size
-      or any day in facts.days_of(site, calendar) {
-        facts.was_full(site, size, day) and rates[day.weekday] is none
-      })
+      or estimate.leaves_out_a_day(observe(site, size, calendar), rates))
 
   observed = observe(site, size, calendar)
 

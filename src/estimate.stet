@@ -35,7 +35,7 @@ pub spec fn say_nothing_of(rates: Rates, days: [Observation]) -> Bool {
 }
 
 // Returns the most deposits on any one day.
-pub fn busiest(days: [Observation]) -> Size {
+fn busiest(days: [Observation]) -> Size {
   claim every day in days { day.deposits <= result }
   claim result == 0 or any day in days { day.deposits == result }
 
@@ -44,17 +44,20 @@ pub fn busiest(days: [Observation]) -> Size {
 
 // Says that a full day has no rate, or would lose more than five times `peak`, by more than the
 // fit's own error.
-pub spec fn has_no_estimate(day: Observation, rates: Rates, peak: Size) -> Bool {
+spec fn has_no_estimate(day: Observation, rates: Rates, peak: Size) -> Bool {
   rate = rates[day.weekday] else return true
-  poisson.tail(rate, day.deposits).excess > 5.0 * F64(peak) * 1.00000001
+  is_valid = rate.is_finite() and rate >= 0.0  // `tail` panics on any other rate.
+  is_valid and poisson.tail(rate, day.deposits).excess > 5.0 * F64(peak) * 1.00000001
+}
+
+pub spec fn leaves_out_a_day(days: [Observation], rates: Rates) -> Bool {
+  any day in days { day.is_full and has_no_estimate(day, rates, busiest(days)) }
 }
 
 pub fn estimate(days: [Observation], rates: Rates, limit: DailyLimit?) -> Estimate {
   claim result.seen == days.sum(day => day.deposits)
   claim result.full_days == days.count(day => day.is_full)
-  claim result.is_lower_bound
-    == (days.all(day => day.is_full)
-      or days.any(day => day.is_full and has_no_estimate(day, rates, busiest(days))))
+  claim result.is_lower_bound == (days.all(day => day.is_full) or leaves_out_a_day(days, rates))
   claim if days.all(day => day.is_full) { result.is_lower_bound and result.lost == 0 }
   claim if days.size > 0 and not days.any(day => day.is_full) {
     result.lost == 0 and not result.is_lower_bound
@@ -78,20 +81,35 @@ pub fn estimate(days: [Observation], rates: Rates, limit: DailyLimit?) -> Estima
     return Estimate { full_days, seen, lost: 0, is_lower_bound: false }
   }
 
+  peak = busiest(days)
   var excess = 0.0, is_lower_bound = false
   for at, day in days {
     invariant if say_nothing_of(rates, days) { excess == 0.0 }
-    invariant is_lower_bound == days[..at].any(done => done.is_full and rates[done.weekday] is none)
+    invariant is_lower_bound
+      == days[..at].any(done => done.is_full and has_no_estimate(done, rates, peak))
 
     if not day.is_full { continue }
-    if rates[day.weekday] is some(rate) {
-      excess += cut_loss(poisson.tail(rate, day.deposits).excess, day.deposits, limit)
+    if full_day_loss(day, rates, peak) is some(loss) {
+      excess += cut_loss(loss, day.deposits, limit)
     } else {
       is_lower_bound = true
     }
   }
 
   Estimate { full_days, seen, lost: rounded(excess), is_lower_bound }
+}
+
+// Returns none if the day has no estimate. The log can't settle a loss of more than five times
+// `peak`, which is the size's deposits on the site's busiest day.
+fn full_day_loss(day: Observation, rates: Rates, peak: Size) -> F64? {
+  claim (result is none) == has_no_estimate(day, rates, peak)
+  claim if result is some(loss) { not (loss > 5.0 * F64(peak)) }
+
+  loss = poisson.tail(try rates[day.weekday], day.deposits).excess
+  most = 5.0 * F64(peak)
+
+  // The fit is only good to about nine digits, so a loss of just five times may come out above it.
+  if loss > most * 1.00000001 { none } else { min(loss, most) }
 }
 
 // Cuts one day's loss so that its demand is within the limit. Deposits beyond the limit did come,

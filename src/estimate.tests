@@ -48,3 +48,19 @@ test "a total is a lower bound if any part of it is" {
   expect total([small, large])
     == Estimate { full_days: 1, seen: 7, lost: 1.75, is_lower_bound: true }
 }
+
+// A day that was full before any parcel came loses its whole rate.
+test "a loss of just five times the busiest day counts, and one above it doesn't" {
+  days = observations("0+ 2 1")
+  kept = Estimate { full_days: 1, seen: 3, lost: 10, is_lower_bound: false }
+  expect estimate(days, List.filled(7, each(9.99999999, 10.0, 10.00000001)), none) == kept
+  expect estimate(days, List.filled(7, each(10.00001, 1e300)), each(none, 3))
+    == Estimate { ..kept, lost: 0, is_lower_bound: true }
+}
+
+test "the busiest day may be a full one, and the days within five times it still count" {
+  expect estimate(observations("4+ 4+ 1"), rates, none)
+    == Estimate { full_days: 2, seen: 9, lost: 0.70, is_lower_bound: true }
+  expect estimate(observations("4+ 5+ 1"), [2.5, 29.0, none, none, none, none, none], none)
+    == Estimate { full_days: 2, seen: 10, lost: 24.70, is_lower_bound: false }
+}

@@ -1317,6 +1317,19 @@ test "a wild day is left out before the daily limit, and the others still count"
   })
 }
 
+// Mall's Tuesdays are five times its Mondays, so Busy's one outage day loses just five times too.
+test "a loss of just five times the busiest day counts, whatever the fit's error" with scenarios {
+  with_tool(() => {
+    (parcels, elsewhere) = (each(1..=4), each(1..=3))
+    write_columns([
+      Column { ..busy, doors: 5, deposits: "{parcels}" },
+      Column { ..mall, doors: 16, deposits: "{elsewhere} {5 * elsewhere}" },
+    ])
+    expect run_outages("Busy,,2026-03-03 06:00,2026-03-03 20:00", "--csv").stdout
+      .contains("\n1,Busy,M,2,1,{parcels},{5 * parcels}.00,{6 * parcels}.00,estimate,1\n")
+  })
+}
+
 // Sites 0 to 5 each open on two weekdays in a row. They get one parcel in the year on the first,
 // and 20 each week on the second. Site 6 fills on every day but Monday.
 fn write_chain() {
