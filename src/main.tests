@@ -1373,6 +1373,47 @@ test "a chain of lopsided sites leaves the last too full to estimate" with scena
   })
 }
 
+test "listing a site's closed weekends doesn't move it up the ranking" with scenarios {
+  with_tool(() => {
+    write_columns([
+      Column { site: "Office", size: "M", doors: 4, deposits: "4 3 3 3 3 0 0 3 4 3 3 3" },
+      Column { site: "Street", size: "M", doors: 4, deposits: "4 3 2 3 4 0 0 3 4 3 2 2" },
+    ])
+    weekends = "Office,,2026-03-07,2026-03-08\nOffice,,2026-03-14,2026-03-15\n"
+    expect run_outages(weekends, "--to 2026-03-15") == CommandResult {
+      stdout: """
+        2026-03-02 to 2026-03-15 (UTC)
+
+        Sites ranked for extra columns of doors
+        Rank  Site    Days  Seen  Lost  Lost a week  Worst size
+           1  Street    14    30  3.95         1.98  M
+           2  Office    10    32  3.12         1.56  M
+
+        Demand by size
+        Site    Size  Full days  Seen  Lost  Demand  Outage days
+        Street  M          3/14    30  3.95   33.95            0
+        Office  M          2/10    32  3.12   35.12            0
+
+        """,
+    }
+
+    // One open Saturday puts Saturdays back in its week.
+    expect run_outages(weekends.replace("03-14", "03-15"), "--to 2026-03-15").stdout
+      .contains("2  Office    11    32  3.12         1.70  M\n")
+  })
+}
+
+test "sites that tie on their loss go by the deposits in their own week" with scenarios {
+  with_tool(() => {
+    write_columns([
+      Column { site: "Office", size: "M", doors: 4, deposits: "2 2 2 2 2" },
+      Column { site: "Street", size: "M", doors: 4, deposits: "2 2 2 2 2 1" },
+    ])
+    expect run_outages("Office,,2026-03-07,2026-03-08", "--to 2026-03-08 --csv").stdout
+      .contains("\n1,Street,M,7,0,11,")
+  })
+}
+
 // The rest compares the command with a model of two sites, written from the spec. Time moves in
 // ticks of 12 hours, so events often tie, or fall on midnight.
 table Door | site: Str | size: Int {
