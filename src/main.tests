@@ -1839,7 +1839,7 @@ fn expected_entry(drawn: Network, locker: network.Locker, sizes: [List<Text>]) -
   seen = sizes.sum(row => hundredths(row[5]))
   lost = sizes.sum(row => hundredths(row[6]))
   weekly = [lost, 100 * seen].map(
-    amount => amount.mul_div(7, max(days, 1), :half_even) else panic("that fits")
+    amount => amount.mul_div(drawn.week(locker), max(days, 1), :half_even) else panic("that fits")
   )
   had_full_day = sizes.filter(row => row[4] != "0")
   always = sizes.filter(row => {
@@ -1884,6 +1884,31 @@ fn check_ranking(drawn: Network, seed: Int) {
 
 test "every site has the rank and the line that its sizes add up to" (seed: u16) with scenarios {
   check_ranking(draw_network(seed), seed)
+}
+
+type WeekCount = Int where 1 <= it <= 4
+
+test "over whole weeks, a site loses the same a week whichever weekdays it's shut" (
+  weeks: WeekCount,
+  is_shut: [Bool; 7],
+  seed: u16,
+) with scenarios {
+  var rng = random.new(seed), deposits = List<Text>(), outages = ""
+  for day in 0..7 * weeks {
+    if is_shut[day % 7] { outages.add("Station,,{date_of(day)},{date_of(day)}\n") }
+    deposits.push(if is_shut[day % 7] { "0" } else { "{rng.between(1, 3)}" })
+  }
+
+  with_tool(() => {
+    write_columns([Column { ..station, doors: 3, deposits: deposits.join(" ") }])
+
+    // This pickup opens the site before the period, even if it's shut on Mondays.
+    log = scenarios.read_file("log") else panic("it was written")
+    write_file("log", "{log}2026-03-01 18:00,Station,M1,pickup,\n")
+    outcome = run_outages(outages, "--from {date_of(0)} --to {date_of(7 * weeks - 1)}")
+    cells = outcome.stdout.lines()[4].words().filter(word => word != ">=")
+    expect 2 * (hundredths(cells[5]) * weeks - hundredths(cells[4])).abs() <= weeks
+  })
 }
 
 // The limit has nothing to do with the clocks, so the seed picks one kind.

@@ -303,6 +303,13 @@ pub fn Network.has_opened(self, locker: Locker) -> Bool {
   @ticks.any(tick => max(first, opened) <= tick.day <= last)
 }
 
+// Counts the weekdays, less each on which the site would have had days but is closed on them all.
+pub fn Network.week(self, locker: Locker) -> Int {
+  if_never_closed = @records(Locker { ..locker, closed_days: [] }, 0).map(day => day.weekday)
+  open = @records(locker, 0).map(day => day.weekday)
+  7 - Set.of(if_never_closed).difference(Set.of(open)).size
+}
+
 pub fn Locker.has_size(self, size: Int) -> Bool {
   @doors.any(door => {
     door.size == size or door.uses.any(use => use.is_deposit and use.parcel_size == size)
