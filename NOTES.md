@@ -90,4 +90,4 @@
   a lower bound, even if its deposits reached the limit.
 - A size that had a full day can be a site's worst, even if the daily limit cuts its loss to 0.
 - Among sites with the same weekly loss, those that had a full day come first, then those with more
-  deposits a week, and then they go by name.
+  deposits a week, and then they go by name. Both weekly figures use the site's own week.

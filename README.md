@@ -170,6 +170,10 @@ some of these.
 Sites that *always filled* come first, then those that are *too full to estimate*, and then the rest.
 Within each group they go by their weekly loss.
 
+A site's *week* is seven days, less each weekday on which it would have had days but is closed on
+them all. Its weekly loss is its loss, times that week, over its days. So a site that's shut every
+weekend has a week of five days, and one that's shut on only one of two Wednesdays keeps seven.
+
 A site's *delivery weekdays* are those on which it took at least one deposit, of any size, in the
 period. If it took none, all seven count. A size always filled if the site has days, and each of
 them that falls on a delivery weekday was a full day. A site always filled if all its sizes did.
@@ -228,8 +232,9 @@ printing the report are only tested too.
 **The ranking**
 - Each site is listed once. Those that always filled come first, then those that are too full to
   estimate, and then the rest.
-- Within each group, sites go by their weekly loss. That's the sum of a site's losses, times 7, over
-  its days, to the nearest hundredth.
+- Within each group, sites go by their weekly loss. That's the sum of a site's losses, times its
+  week, over its days, to the nearest hundredth. Its week leaves out exactly the weekdays on which it
+  would have had days, but is closed on them all.
 
 **Warnings**
 - A silence of the whole log is found exactly when it holds seven or more of the period's dates, not

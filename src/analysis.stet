@@ -13,6 +13,7 @@ pub data SizeEstimate { size: Size, estimate: Estimate, always_filled: Bool, out
 pub data SiteEstimate {
   name: Text,
   days: Size,
+  week_length: Size,          // in days, without the weekdays on which it's always closed
   is_closed: Bool,            // on all the days that it would have had
   sizes: List<SizeEstimate>,  // smallest first
 } where sizes.size > 0
@@ -28,6 +29,7 @@ pub spec fn SiteEstimate.is_true_of(self, site: Site, calendar: [Day]) -> Bool {
 
   @name == site.name
     and @days == facts.days_of(site, calendar).size
+    and @week_length == facts.week_length(site, calendar)
     and @is_closed == facts.is_closed_throughout(site, calendar)
     and has_each_size_once
     and every part in @sizes { part.is_true_of(site, calendar) }
@@ -113,7 +115,23 @@ fn estimate_site(site: Site, rates: [Rates], calendar: [Day], limit: DailyLimit?
   }
 
   is_closed = served.is_empty() and not days_since_opening(site, calendar).is_empty()
-  SiteEstimate { name: site.name, days: served.size, is_closed, sizes }
+  SiteEstimate {
+    name: site.name,
+    days: served.size,
+    week_length: week_length(site, served, calendar),
+    is_closed,
+    sizes,
+  }
+}
+
+fn week_length(site: Site, served: [Day], calendar: [Day]) -> Size {
+  proved require are_consecutive(calendar), served == facts.days_of(site, calendar)
+  claim result == facts.week_length(site, calendar)
+
+  begun = days_since_opening(site, calendar)
+  7 - days.all_weekdays.count(weekday => {
+    begun.any(day => day.weekday == weekday) and not served.any(day => day.weekday == weekday)
+  })
 }
 
 fn estimate_size(

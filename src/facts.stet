@@ -34,6 +34,17 @@ pub spec fn is_closed_throughout(site: Site, calendar: [Day]) -> Bool {
   days_of(site, calendar).is_empty() and any day in calendar { has_begun(site, day) }
 }
 
+// A site's week is seven days, less each weekday on which it's shut.
+pub spec fn week_length(site: Site, calendar: [Day]) -> Int {
+  7 - days.all_weekdays.count(weekday => is_shut_on(site, weekday, calendar))
+}
+
+// Says that the site would have had days on this weekday, but is closed on them all.
+pub spec fn is_shut_on(site: Site, weekday: Weekday, calendar: [Day]) -> Bool {
+  (any day in calendar { day.weekday == weekday and has_begun(site, day) })
+    and every day in days_of(site, calendar) { day.weekday != weekday }
+}
+
 pub spec fn has_size(site: Site, size: Size) -> Bool {
   (any compartment in site.compartments { compartment.size == size })
     or (site.deposits.get(size) is some(times) and times.size > 0)

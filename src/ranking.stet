@@ -19,17 +19,18 @@ pub type Standing {
   claim @total.seen == @site.sizes.sum(size => size.estimate.seen)
   claim @total.lost.units == @site.sizes.sum(size => size.estimate.lost.units)
   claim @total.is_lower_bound == @site.sizes.any(size => size.estimate.is_lower_bound)
-  claim is_weekly(@lost_per_week.units, @total.lost.units, @site.days)
-  claim is_weekly(@seen_per_week.units, 100 * @total.seen, @site.days)
+  claim is_weekly(@lost_per_week.units, @total.lost.units, @site)
+  claim is_weekly(@seen_per_week.units, 100 * @total.seen, @site)
 
 // Says that the site was in service, but none of its sizes has an estimate.
 spec fn has_unknown_loss(site: SiteEstimate) -> Bool {
   site.days > 0 and every part in site.sizes { part.estimate.is_lower_bound }
 }
 
-// Says that `weekly` is a nearest whole number to seven days' share of `amount`.
-spec fn is_weekly(weekly: Int, amount: Int, days: Int) -> Bool {
-  if days == 0 { weekly == 0 } else { -days <= 2 * (weekly * days - 7 * amount) <= days }
+// Says that `weekly` is a nearest whole number to the share of `amount` in one of the site's weeks.
+spec fn is_weekly(weekly: Int, amount: Int, site: SiteEstimate) -> Bool {
+  if site.days == 0 { return weekly == 0 }
+  -site.days <= 2 * (weekly * site.days - site.week_length * amount) <= site.days
 }
 
 pub fn Standing.of(take site: SiteEstimate) -> Standing {
@@ -41,17 +42,17 @@ pub fn Standing.of(take site: SiteEstimate) -> Standing {
   Standing {
     always_filled,
     is_too_full: site.days > 0 and not always_filled and not has_estimate,
-    lost_per_week: per_week(total.lost, site.days),
-    seen_per_week: per_week(estimate.whole(total.seen), site.days),
+    lost_per_week: per_week(total.lost, site),
+    seen_per_week: per_week(estimate.whole(total.seen), site),
     total,
     site,
   }
 }
 
-fn per_week(parcels: Parcels, days: Size) -> Parcels {
-  claim is_weekly(result.units, parcels.units, days)
+fn per_week(parcels: Parcels, site: SiteEstimate) -> Parcels {
+  claim is_weekly(result.units, parcels.units, site)
 
-  if days == 0 { 0 } else { (parcels * 7).div(days, :half_even) }
+  if site.days == 0 { 0 } else { (parcels * site.week_length).div(site.days, :half_even) }
 }
 
 // Returns the smallest size that always filled, or else the one that lost the most, or the smaller

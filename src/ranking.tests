@@ -9,7 +9,7 @@ fn site(name: Str, days: Size, seen: Size, sizes: [(Size, Parcels)]) -> Standing
     estimates.push(SizeEstimate { size, estimate: found, always_filled, outage_days: 0 })
   }
 
-  Standing.of(SiteEstimate { name, days, is_closed: false, sizes: estimates })
+  Standing.of(SiteEstimate { name, days, week_length: 7, is_closed: false, sizes: estimates })
 }
 
 test "sites that always filled come first, and then the rest by their weekly loss" {
@@ -30,7 +30,7 @@ test "sites that always filled come first, and then the rest by their weekly los
 fn too_full(name: Str, seen: Size, lost: Parcels) -> Standing {
   found = Estimate { full_days: 24, seen, lost, is_lower_bound: true }
   only_size = SizeEstimate { size: 0, estimate: found, always_filled: false, outage_days: 0 }
-  Standing.of(SiteEstimate { name, days: 28, is_closed: false, sizes: [only_size] })
+  Standing.of(SiteEstimate { name, days: 28, week_length: 7, is_closed: false, sizes: [only_size] })
 }
 
 test "sites that are too full to estimate come second, by their weekly loss and then deposits" {
