@@ -1414,6 +1414,68 @@ test "sites that tie on their loss go by the deposits in their own week" with sc
   })
 }
 
+test "a holiday that ends in its last minute closes the day" with scenarios {
+  with_tool(() => {
+    steady = Column { site: "Mall", size: "S", doors: 4, deposits: "3 3 3 3 3 3 3 3 3 0 3 3 3 3" }
+    write_columns([steady, Column { ..steady, site: "Park" }, Column { ..steady, site: "Station" }])
+    outages = """
+      Mall,,2026-03-11 00:00:00,2026-03-11 23:59:59
+      Park,,2026-03-11 00:00,2026-03-11 23:59
+      Station,,2026-03-11 00:00:00,2026-03-11 23:58:59
+      """
+    expect run_outages(outages).stdout == """
+      2026-03-02 to 2026-03-15 (UTC)
+
+      Sites ranked for extra columns of doors
+      Rank  Site     Days  Seen  Lost  Lost a week  Worst size
+         1  Station    14    39  3.00         1.50  S
+         2  Mall       13    39  0.00         0.00  none
+         3  Park       13    39  0.00         0.00  none
+
+      Demand by size
+      Site     Size  Full days  Seen  Lost  Demand  Outage days
+      Station  S          1/14    39  3.00   42.00            1
+      Mall     S          0/13    39  0.00   39.00            0
+      Park     S          0/13    39  0.00   39.00            0
+
+      """
+  })
+}
+
+test "an outage that ends in a day's last minute takes no deposit until midnight" with scenarios {
+  with_tool(() => {
+    zone = "--zone Europe/Paris"
+    write_file("log", "time,site,compartment,event\n2026-03-02 23:59:59.5,Market,1,deposit")
+    expect run_outages("Market,1,,{each("2026-03-02 23:59", "2026-03-02T22:59:59Z")}", zone).stderr
+      .contains("which is out of service")
+    expect run_outages("Market,1,,2026-03-02 23:58:59.999", zone).exit_code == 0
+
+    // In Paris, this is 00:59 on the 3rd.
+    write_file("log", "time,site,compartment,event\n2026-03-02T23:59:30Z,Market,1,deposit")
+    expect run_outages("Market,1,,2026-03-02T23:59Z", zone).exit_code == 0
+
+    write_file("log", "time,site,compartment,event\n2026-03-03 00:00,Market,1,deposit")
+    expect run_outages("Market,1,,2026-03-02 23:59:59", zone).exit_code == 0
+  })
+}
+
+test "whether an outage ends after it begins goes by the times as written" with scenarios {
+  with_tool(() => {
+    expect run_outages("Depot,1,2026-03-04 23:59:30,2026-03-04 23:59:{each("10", "30")}")
+      == bad_outage(2, "the outage doesn't end after it begins")
+    expect run_outages("Depot,1,2026-03-04 23:59:30,2026-03-04 23:59:31").exit_code == 0
+  })
+}
+
+test "the calendar's last day has a last minute too" with scenarios {
+  with_tool(() => {
+    write_file("log", "time,site,compartment,event\n9999-12-31 10:00,Market,1,pickup")
+    zone = "--zone {each("UTC", "Pacific/Auckland", "America/Havana")}"
+    expect run_outages(",,,9999-12-31 23:59", zone).stdout.contains("  closed\n")
+    expect not run_outages(",,,9999-12-31 23:58:59", zone).stdout.contains("  closed\n")
+  })
+}
+
 // The rest compares the command with a model of two sites, written from the spec. Time moves in
 // ticks of 12 hours, so events often tie, or fall on midnight.
 table Door | site: Str | size: Int {
