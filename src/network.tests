@@ -178,6 +178,16 @@ fn Network.end_text(self, edit rng: Rng, end: Int, inside: Int) -> Text {
   if end == 0 or end == tick_count { return "" }
   is_midnight = @ticks[end].day != @ticks[end - 1].day
   if is_midnight and rng.chance(0.6) { return date_text(@ticks[inside].day) }
+
+  // An outage that runs to midnight may be written as ending at any time in the last minute.
+  if is_midnight and inside < end and rng.chance(0.6) {
+    later = 30m - pick(edit rng, [60s, 30s, 1s, 1ms])
+    last = @ticks[inside]
+    return Tick { ..last, moment: last.moment + later, shown: last.shown + later }.text(
+      rng.below(3)
+    )
+  }
+
   @ticks[end].text(rng.below(3))
 }
 
