@@ -1,6 +1,10 @@
 # Notes
 
 ## Open questions about the spec
+- Should an outage that ends at 23:59:59 close a day on which the clocks go back from midnight to
+  23:00, as Santiago's do? That time is read as the first of the two, which is an hour before the
+  day's last 60 seconds. So it stays as it is, and the day is full and not closed. A bare date, or
+  the second time's offset, closes it.
 - What should `--daily-limit N` do with a day that had more than N deposits of one size? Its ticket
   says to cut any day's demand to N, but that would be below the deposits seen, against rule 3. So
   such a day is cut only as far as its deposits. It loses nothing, and takes nothing off another

@@ -70,11 +70,13 @@ day:
 - `from` and `to` are each a time, read as in the log, or a date such as 2026-03-07. An outage
   includes its `from` time, but not its `to` time. A date includes that whole day in `--zone`, at
   either end.
+- A `to` time in the last 60 seconds of a day in `--zone`, so from 23:59:00 on, runs to the end of
+  that day, for every purpose. One at 23:58:59 stays as it is.
 - A blank `from` means that it was always out, and a blank `to` that it stays out.
 - Rows may overlap or touch, and there needn't be any.
 
 The file is rejected for an unlisted site or compartment, a compartment without a site, an
-unreadable time, or an outage that doesn't end after it begins.
+unreadable time, or an outage that doesn't end after it begins, by its times as written.
 
 A compartment that's out of service has no room. A parcel may stay in it and be picked up, but a
 deposit into it rejects the log, whatever `--from` and `--to` say.

@@ -122,6 +122,16 @@ pub fn end_of_day(date: time.Date, local: zone.Zone) -> Moment {
   if date.plus_days(1) is some(next) { local.start_of_day(next) } else { spans.far_ahead }
 }
 
+// Moves a time in the last 60 seconds of a day to that day's end. Any other stays as it is.
+pub fn round_up_last_minute(moment: Moment, local: zone.Zone) -> Moment {
+  date = date_at(moment, local) else return moment
+  end = end_of_day(date, local)
+
+  // The calendar's last day never ends, so its last minute is counted from its start.
+  midnight = if end == spans.far_ahead { local.start_of_day(date) + 24h } else { end }
+  if moment >= midnight - 60s { end } else { moment }
+}
+
 pub fn observe(days: [Day], deposits: [Moment], unavailable: [Span]) -> List<Observation> {
   proved require are_in_order(deposits)
   proved require are_in_turn(unavailable), every span in unavailable { span.from < span.to }

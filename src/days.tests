@@ -38,3 +38,11 @@ test "days follow the local clock when it changes" {
   expect march(29, 29, paris)
     == [Day { date, weekday: 6, span: Span { from: at("28T23:00"), to: at("29T22:00") } }]
 }
+
+// At midnight on 4 April, these clocks go back to 23:00.
+test "a day that shows 23:59 twice has its last minute at the second" {
+  santiago = tzdata.load("America/Santiago") else panic("that's a zone")
+  first = time.parse("2026-04-04T23:59:59-03:00") else panic("that's a time")
+  expect round_up_last_minute(first, santiago) == first
+  expect round_up_last_minute(first + 1h, santiago) == first + 1h + 1s
+}

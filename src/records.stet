@@ -147,15 +147,14 @@ pub fn Records.add_compartment(edit self, row: CompartmentRow, line: Int) {
 }
 
 pub fn Records.add_outage(edit self, row: OutageRow, line: Int) {
-  outage = Span {
-    from: @start_of(row.from) else fail unreadable(row.from, line),
-    to: @end_of(row.to) else fail unreadable(row.to, line),
-  }
-
-  if outage.to <= outage.from {
+  from = @start_of(row.from) else fail unreadable(row.from, line)
+  to = @end_of(row.to) else fail unreadable(row.to, line)
+  if to <= from {
     fail Rejection { line, message: "the outage doesn't end after it begins" }
   }
 
+  // Many exports write the end of a day as 23:59 or 23:59:59.
+  outage = Span { from, to: days.round_up_last_minute(to, @local) }
   if row.site.is_empty() {
     if not row.compartment.is_empty() {
       fail Rejection { line, message: "compartment \"{row.compartment}\" needs a site" }
