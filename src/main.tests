@@ -786,6 +786,19 @@ test "an outages file needs its columns, and has to be readable" with scenarios 
   })
 }
 
+const no_header =
+  refusal(1, "outages: there's no header with the columns site, compartment, from and to")
+
+test "an outages file with no header is rejected, even if no rows follow" with scenarios {
+  with_tool(() => {
+    write_file(
+      "outages",
+      each("Station,2,,\n", "", "\n \n", "ERROR: permission denied\n", "site,compartment,from\n"),
+    )
+    expect run_command("doors log --outages outages") == no_header
+  })
+}
+
 const two_small = Column { site: "Station", size: "S", doors: 2, deposits: "1 2 1 1" }
 
 test "an outage that doesn't end after it begins is rejected" with scenarios {
