@@ -1754,6 +1754,55 @@ test "a damaged outages file is read or rejected" (position: u16, new_byte: u8?)
     write_file("outages", file)
     outcome = run_command("doors log --outages outages")
     expect outcome.exit_code == if outcome.stdout.is_empty() { 1 } else { 0 }
+    if outcome.exit_code == 0 { expect file.starts_with("site,compartment,from,to") }
+  })
+}
+
+// Each row puts Market's door out for good, so once it's counted, the log is rejected.
+test "an outage is counted or its file is refused, whatever the first line holds" (seed: u16)
+    with scenarios {
+  var rng = random.new(seed), names = List<Text>()
+  needed: List<Text> = ["site", "compartment", "from", "to"]
+  for name in needed {
+    if rng.chance(0.85) { names.push(name) }
+  }
+
+  for other in ["note", "To", "Market", ""] {
+    if rng.chance(0.2) { names.push(other) }
+  }
+
+  rng.shuffle(edit names)
+  row = names.map(name => match name[..] {
+    "site" => "Market"
+    "compartment" => "1"
+    else => ""
+  })
+
+  (has_header, row_count) = (rng.chance(0.8), rng.below(3))
+  header = names.join([",", ", ", "\t,"][rng.below(3)])
+  lines =
+    List.filled(if has_header { 1 } else { 0 }, header) + List.filled(row_count, row.join(","))
+  start = ["", "\u{feff}", "\n"][rng.below(3)]
+  with_tool(() => {
+    write_file("outages", "{start}{lines.join(["\n", "\r\n"][rng.below(2)])}")
+    outcome = run_command("doors log --outages outages")
+    if not has_header or not needed.all(name => names.has(name)) {
+      expect outcome.exit_code == 1 and outcome.stdout == ""
+      expect outcome.stderr.starts_with("locker-demand: outages: ")
+    } else if row_count > 0 {
+      expect outcome.exit_code == 1 and outcome.stderr.ends_with("which is out of service\n")
+    } else {
+      expect outcome == run_outages("") and outcome.exit_code == 0
+    }
+  })
+}
+
+test "neither of the other files passes with just one line" with scenarios {
+  with_tool(() => {
+    (name, lines) = each(("doors", compartments.lines()), ("log", events.lines()))
+    write_file(name, each("", lines[0], lines[1], "ERROR: permission denied"))
+    outcome = run_command("doors log")
+    expect outcome.exit_code == 1 and outcome.stdout == ""
   })
 }
 
