@@ -75,8 +75,9 @@ day:
 - A blank `from` means that it was always out, and a blank `to` that it stays out.
 - Rows may overlap or touch, and there needn't be any.
 
-The file is rejected for an unlisted site or compartment, a compartment without a site, an
-unreadable time, or an outage that doesn't end after it begins, by its times as written.
+The file is rejected unless it has a header with all four columns, whether or not rows follow. It's
+also rejected for an unlisted site or compartment, a compartment without a site, an unreadable time,
+or an outage that doesn't end after it begins, by its times as written.
 
 A compartment that's out of service has no room. A parcel may stay in it and be picked up, but a
 deposit into it rejects the log, whatever `--from` and `--to` say.

@@ -60,8 +60,10 @@ fn parse_limit(option: Text?) -> DailyLimit? {
   fail Failure.cannot_start("--daily-limit needs a whole number, 1 or more")
 }
 
-// Passes each row of a CSV file to `add`, with its line number.
-fn read_rows<T: csv.Csv + Owned>(file: cli.File, add: fn(T, Int) fails Rejection) {
+const blank = ascii_set(" \t")  // what `trim_cells` removes
+
+// Passes each row of a CSV file to `add`, with its line number, and returns the header's names.
+fn read_rows<T: csv.Csv + Owned>(file: cli.File, add: fn(T, Int) fails Rejection) -> List<Text> {
   var rows = csv.named_line_reader(',')
   {
     io.reader(file.path()).each_line(line => handle_row<T>(rows.add_line(line), rows, add))
@@ -71,6 +73,18 @@ fn read_rows<T: csv.Csv + Owned>(file: cli.File, add: fn(T, Int) fails Rejection
       io.Error(reason) => Failure.cannot_start("{reason}")
       Rejection(rejection) => rejected(file, rejection)
     }
+  }
+
+  rows.names.map(name => copy name.trim_chars(blank))
+}
+
+// A missing column only shows when a row is read, and this is the one file that needn't have any.
+fn read_outages(file: cli.File, edit read: Records) {
+  header = read_rows<OutageRow>(file, (row, line) => read.add_outage(row, line))
+  if not csv.column_names<OutageRow>().all(name => header.has(name)) {
+    fail Failure.rejected(
+      "{file.text()}: there's no header with the columns site, compartment, from and to"
+    )
   }
 }
 
@@ -160,12 +174,12 @@ fn run(options: Options) {
     else fail Failure.cannot_start("--zone: \"{options.zone}\" isn't a time zone")
 
   var read = Records(size_names, local)
-  read_rows<CompartmentRow>(options.compartments, (row, line) => read.add_compartment(row, line))
-  if options.outages is some(file) {
-    read_rows<OutageRow>(file, (row, line) => read.add_outage(row, line))
-  }
-
-  read_rows<EventRow>(options.events, (row, line) => read.add_event(row, line))
+  _ = read_rows<CompartmentRow>(
+    options.compartments,
+    (row, line) => read.add_compartment(row, line),
+  )
+  if options.outages is some(file) { read_outages(file, edit read) }
+  _ = read_rows<EventRow>(options.events, (row, line) => read.add_event(row, line))
   dates = read.event_dates()
   sites = read.into_sites() catch rejection { fail rejected(options.events, rejection) }
   chosen = choose_period(options, dates)
