@@ -799,6 +799,17 @@ test "an outages file with no header is rejected, even if no rows follow" with s
   })
 }
 
+const outages_twice =
+  refusal(2, "--outages can only be given once, so put all the rows in one file")
+
+test "a second --outages exits with 2" with scenarios {
+  with_tool(() => {
+    write_file("repairs", "site,compartment,from,to\nDepot,1,,\n")
+    write_file("holidays", "site,compartment,from,to\n,,2026-04-06,2026-04-06\n")
+    expect run_command("doors log --outages repairs --outages holidays") == outages_twice
+  })
+}
+
 const two_small = Column { site: "Station", size: "S", doors: 2, deposits: "1 2 1 1" }
 
 test "an outage that doesn't end after it begins is rejected" with scenarios {
