@@ -1808,6 +1808,37 @@ test "an outage is counted or its file is refused, whatever the first line holds
   })
 }
 
+// Counting the first file rejects the log, the second is empty, and the third isn't there.
+table Argument | text: Str {
+  shut         | "--outages shut"
+  shut_joined  | "--outages=shut"
+  no_rows      | "--outages no_rows"
+  missing      | "--outages=missing"
+  zone         | "--zone UTC"
+  limit        | "--daily-limit 9"
+  as_csv       | "--csv"
+}
+
+test "--outages is refused exactly when it's repeated, and no other option is" (
+  before: List<Argument>,
+  after: List<Argument>,
+) with scenarios {
+  (first, last) = (before.first_items(3), after.first_items(3))
+  files = (first + last).filter(argument => argument.text.starts_with("--outages"))
+  words = first.map(word => "{word.text}") + ["doors log"] + last.map(word => "{word.text}")
+  with_tool(() => {
+    write_file("shut", "site,compartment,from,to\nMarket,,,")
+    write_file("no_rows", "site,compartment,from,to")
+    outcome = run_command(words.join(" "))
+    match files {
+      [] | [:no_rows] => expect outcome.exit_code == 0
+      [:missing] => expect outcome == refusal(2, `"missing": no such file or folder`)
+      [_] => expect outcome.exit_code == 1 and outcome.stderr.contains("out of service")
+      else => expect outcome == outages_twice
+    }
+  })
+}
+
 test "neither of the other files passes with just one line" with scenarios {
   with_tool(() => {
     (name, lines) = each(("doors", compartments.lines()), ("log", events.lines()))
