@@ -41,6 +41,7 @@
 18. Without `--daily-limit`, no day's demand is cut.
 19. No day adds more to a size's loss than five times its busiest day's deposits, and a day that's
     left out for that always brings a `>=`.
+20. An outage that's supplied is counted or refused, and never ignored.
 
 ## Other rules
 - Any full day means "at least this many", however long it was full.

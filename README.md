@@ -38,7 +38,7 @@ The files are CSV with a header. Rows may be in any order, and other columns are
 
 | Option | Meaning |
 |-|-|
-| `--outages FILE` | When doors were out of service. See [Outages](#outages). |
+| `--outages FILE` | When doors were out of service. Giving it more than once exits with 2. See [Outages](#outages). |
 | `--sizes A,B,C` | The names of the sizes, smallest first. The default is `XS,S,M,L,XL`. |
 | `--zone Europe/Paris` | Where days begin and end, and how to read a time with no offset. The default is UTC, even if the log's times have offsets. |
 | `--from 2026-03-09`, `--to 2026-03-15` | The days to analyze. The default is the whole log. Use them to leave out a partial first or last day. |
@@ -258,8 +258,8 @@ ties, weekly routines, late openings, unused doors, outages, daily limits, `--fr
 seven kinds of clock change.
 
 - Reading the files, giving each row to its compartments and size, and passing the results from step
-  to step. So it's only tested that the order of the rows doesn't matter, and where an outage begins
-  and ends.
+  to step. So it's only tested that the order of the rows doesn't matter, where an outage begins and
+  ends, and that each outage that you supply is counted or refused.
 - The loss of a size that filled on some days but not always, and which of those days have no
   estimate. The loss and its mark are compared with a slow fit by another method, to the last
   printed digit, on lopsided weeks too. The fit is also tested against exact sums, the likelihood's

@@ -44,6 +44,17 @@ Options is cli.Cli {
 // Each of these holds the message for the user.
 type Failure = rejected(Text) | cannot_start(Text) | write_failed(Text)
 
+// `cli.read` keeps just the last value of an option, and its help says that a List can be repeated.
+// So this counts the uses itself. Only an operand after `--` can look like an option and not be
+// one.
+fn refuse_second_outages() {
+  args = Env.args()
+  end = args.find_where(arg => arg == "--") else args.size
+  if args[..end].count(arg => arg == "--outages" or arg.starts_with("--outages=")) > 1 {
+    fail Failure.cannot_start("--outages can only be given once, so put all the rows in one file")
+  }
+}
+
 fn parse_sizes(list: Str) -> List<Text> {
   names: List<Text> = list.split(',').map(name => copy name.trim())
   if names.has("") or Set.of(names.map(name => unicode.fold_simple(name))).size < names.size {
@@ -168,6 +179,7 @@ fn warn(message: Str) {
 }
 
 fn run(options: Options) {
+  refuse_second_outages()
   size_names = parse_sizes(options.sizes)
   limit = parse_limit(options.daily_limit)
   local = tzdata.load(options.zone)

@@ -810,6 +810,16 @@ test "a second --outages exits with 2" with scenarios {
   })
 }
 
+test "a file or a value that's named like --outages isn't a second one" with scenarios {
+  with_tool(() => {
+    write_file("--outages", events)
+    expected = run_outages("")
+    expect run_command("--outages outages -- doors --outages") == expected
+    expect run_outages("", "--sizes=S,M,L,--outages") == expected
+    expect not run_command("--help").stdout.contains("repeated")
+  })
+}
+
 const two_small = Column { site: "Station", size: "S", doors: 2, deposits: "1 2 1 1" }
 
 test "an outage that doesn't end after it begins is rejected" with scenarios {
