@@ -5,10 +5,6 @@
   23:00, as Santiago's do? That time is read as the first of the two, which is an hour before the
   day's last 60 seconds. So it stays as it is, and the day is full and not closed. A bare date, or
   the second time's offset, closes it.
-- What should `--daily-limit N` do with a day that had more than N deposits of one size? Its ticket
-  says to cut any day's demand to N, but that would be below the deposits seen, against rule 3. So
-  such a day is cut only as far as its deposits. It loses nothing, and takes nothing off another
-  day's loss. Demand can then be more than N times the days, with no warning.
 
 ## Rules that must always hold
 1. A log that puts two parcels in one compartment is rejected, and a log that's consistent with

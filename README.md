@@ -111,8 +111,8 @@ A size's demand on a day is its deposits plus that day's estimated loss, and whe
 N, it's cut to N. With a limit of 6, a day with 4 deposits and a loss of 2.6 has a demand of 6, and
 one with 4 deposits and a loss of 1.3 keeps its 5.3. Only the sums over the days are rounded.
 
-Deposits are never cut. A day that had more than N keeps them all and loses nothing, so a limit
-that's too low hides losses, and there's no warning of that.
+Deposits are never cut. A day that had more than N keeps them all, loses nothing, and takes nothing
+off another day's loss. So a limit that's too low hides losses, and there's no warning of that.
 
 The limit applies after the fit. The totals, the worst size and the ranking go by the cut figures,
 but days, full days, outage days and `>=` marks stay as they are. So a site that always filled still
