@@ -45,8 +45,7 @@ Options is cli.Cli {
 type Failure = rejected(Text) | cannot_start(Text) | write_failed(Text)
 
 // `cli.read` keeps just the last value of an option, and its help says that a List can be repeated.
-// So this counts the uses itself. Only an operand after `--` can look like an option and not be
-// one.
+// So this counts the uses itself. After `--`, every argument is an operand.
 fn refuse_second_outages() {
   args = Env.args()
   end = args.find_where(arg => arg == "--") else args.size
