@@ -236,8 +236,8 @@ printing the report are only tested too.
 - Each site is listed once. Those that always filled come first, then those that are too full to
   estimate, and then the rest.
 - Within each group, sites go by their weekly loss. That's the sum of a site's losses, times its
-  week, over its days, to the nearest hundredth. Its week leaves out exactly the weekdays on which it
-  would have had days, but is closed on them all.
+  week, over its days, to the nearest hundredth. Its week leaves out exactly the weekdays on which
+  it would have had days, but is closed on them all.
 
 **Warnings**
 - A silence of the whole log is found exactly when it holds seven or more of the period's dates, not
