@@ -1,6 +1,10 @@
 // These tests run the real main on a simulated machine.
 import random
 import server/scenarios { CommandResult, run_command, start_command, write_file }
+import ./end_to_end/support/printed {
+  Counts, Row, csv_rows, end_warning, figure, gap_warning, hundredths, lower_bound_note,
+  quiet_warning, refusal, unused_warning,
+}
 import ./network { Clocks, Network, date_text }
 import ./plain_fit
 
@@ -29,10 +33,6 @@ const library_warning = unused_warning("Library", "2")
 
 fn with_tool(scene: fn()) {
   scenarios.run(main, autostart: false, files: [("doors", compartments), ("log", events)], scene)
-}
-
-fn refusal(exit_code: u8, message: Str) -> CommandResult {
-  CommandResult { exit_code, stderr: "locker-demand: {message}\n" }
 }
 
 fn run_log(log: Str) -> CommandResult {
@@ -237,11 +237,6 @@ fn write_columns(columns: [Column]) {
   write_file("doors", doors)
   write_file("log", log)
 }
-
-const lower_bound_note = """
-  >= marks a lower bound. Some days that filled had no days with room to be compared with, so
-  nothing is counted as lost on them, and the true figure may be far higher.
-  """
 
 test "a site that fills on every delivery day ranks first" with scenarios {
   with_tool(() => {
@@ -486,11 +481,6 @@ test "a site with an estimate for one size ranks by its weekly loss" with scenar
   })
 }
 
-fn end_warning(last_event: Str) -> Text {
-  "locker-demand: warning: the log's last event is on {last_event}, "
-    + "and the period's days after it count (see --to)\n"
-}
-
 test "seven days after the log's last event get a warning, and six get none" with scenarios {
   with_tool(() => {
     write_columns([library])
@@ -514,11 +504,6 @@ test "seven days after the log's last event get a warning, and six get none" wit
   })
 }
 
-fn gap_warning(before: Str, after: Str) -> Text {
-  "locker-demand: warning: no site has an event between {before} and {after}, "
-    + "and those days count (see --from and --to)\n"
-}
-
 test "a long silence doesn't hide a shorter one" with scenarios {
   with_tool(() => {
     write_columns([Column { ..library, deposits: "3 0 0 0 0 0 0 0 0 0 2 1 0 0 0 0 0 0 0 3" }])
@@ -534,10 +519,6 @@ test "the end of the log goes by the local date" with scenarios {
       == end_warning("2026-03-10") + library_warning
     expect run_command("{command} --to 2026-03-16").stderr == library_warning
   })
-}
-
-fn quiet_warning(site: Str, when: Str) -> Text {
-  "locker-demand: warning: site {site} has no event {when}, and those days count\n"
 }
 
 test "a site that stops gets a warning, and its days still count" with scenarios {
@@ -591,10 +572,6 @@ test "a site that opens late, or never does, gets no warning" with scenarios {
     write_columns([Column { ..station, deposits: each("0 0 0 0 0 0 0 0 0 0 0 2", "") }, library])
     expect run_command("doors log").stderr == ""
   })
-}
-
-fn unused_warning(site: Str, names: Str) -> Text {
-  "locker-demand: warning: site {site} has compartments that may be out of service: {names}\n"
 }
 
 const dead_doors = Column { ..station, size: "L", deposits: "" }
@@ -1606,17 +1583,16 @@ test "the report follows the rules, whatever the order of the rows" (steps: List
   with_tool(() => {
     outcome = run_rows(world.rows, seed)
     expect outcome.exit_code == 0 and outcome == run_rows(world.rows, -1)
-    rows = csv.rows(outcome.stdout, ',')[1..]
-    expect rows.map(row => row[1] + row[2]).sorted() == ["AM", "AS", "BL", "BS"]
+    rows = csv_rows(outcome)
+    expect rows.map(row => row.site + row.size).sorted() == ["AM", "AS", "BL", "BS"]
     for row in rows {
-      [_, site, letter, days, full_days, seen, lost, demand, kind] = row else panic("nine cells")
-      size = size_letters.find(letter) else panic("that's a size")
-      deposits = world.deposits.count(deposit => deposit.site == site and deposit.size == size)
-      expect days == "{world.ticks.size / 2}" and seen == "{deposits}"
-      expect full_days == "{world.full_days(site, size)}"
-      expect demand.to_float() is some(parcels) and parcels >= F64(deposits)
-      if full_days == days { expect kind == "lower_bound" and demand == "{deposits}.00" }
-      if full_days == "0" { expect kind == "estimate" and lost == "0.00" }
+      size = size_letters.find(row.size) else panic("that's a size")
+      deposits = world.deposits.count(deposit => deposit.site == row.site and deposit.size == size)
+      expect row.days == world.ticks.size / 2 and row.seen == deposits
+      expect row.full_days == world.full_days(row.site, size) and row.outage_days is none
+      expect row.demand >= 100 * deposits
+      if row.full_days == row.days { expect row.is_lower_bound and row.demand == 100 * deposits }
+      if row.full_days == 0 { expect not row.is_lower_bound and row.lost == 0 }
     }
   })
 }
@@ -1678,27 +1654,27 @@ test "a site is marked, bounded and first exactly when it filled on all its deli
     period = "--from {date_of(first)} --to {date_of(last)}"
     _ = run_rows(world.rows, 0)
     ranking = run_command("doors log {period}").stdout.lines()[4..6].map(line => copy line)
-    rows = csv.rows(run_command("doors log {period} --csv").stdout, ',')[1..]
+    rows = csv_rows(run_command("doors log {period} --csv"))
     var is_past_marked = false
     for index, line in ranking {
-      sizes = rows.filter(row => row[0] == "{index + 1}")
-      site = sizes[0][1]
+      sizes = rows.filter(row => row.rank == index + 1)
+      site = sizes[0].site
       expect line.words().get(1) == site
       filled = sizes.filter(row => {
-        world.always_filled(site, size_letters.find(row[2]) else panic("that's a size"), first)
+        world.always_filled(site, size_letters.find(row.size) else panic("that's a size"), first)
       })
 
-      expect filled.all(row => row[8] == "lower_bound")
+      expect filled.all(row => row.is_lower_bound)
       if filled.size == sizes.size {
         expect line.ends_with("  all (always filled)") and not is_past_marked
-        expect line.count(">=") == 2 and sizes.any(row => row[8] == "lower_bound")
+        expect line.count(">=") == 2 and sizes.any(row => row.is_lower_bound)
       } else {
         is_past_marked = true
         expect not line.contains("always filled")
-        if sizes.all(row => row[3] != "0" and row[8] == "lower_bound") {
+        if sizes.all(row => row.days > 0 and row.is_lower_bound) {
           expect line.ends_with("  all (too full to estimate)")
         } else if filled.first() is some(smallest) {
-          expect line.ends_with("  {smallest[2]}")
+          expect line.ends_with("  {smallest.size}")
         }
       }
     }
@@ -1874,7 +1850,7 @@ fn write_network(drawn: Network, seed: Int) {
 
 // Runs the command on a drawn network. If that has days to analyze, it passes on the lines of the
 // report and the rows of the CSV.
-fn with_report(drawn: Network, seed: Int, check: fn([Str], [List<Text>])) {
+fn with_report(drawn: Network, seed: Int, check: fn([Str], [Row])) {
   with_tool(() => {
     write_network(drawn, seed)
     outcome = run_command("doors log {drawn.options()}")
@@ -1884,32 +1860,33 @@ fn with_report(drawn: Network, seed: Int, check: fn([Str], [List<Text>])) {
     }
 
     if outcome.exit_code != 0 { return }
-    rows = csv.rows(run_command("doors log {drawn.options()} --csv").stdout, ',')
-    check(outcome.stdout.lines(), rows[1..])
+    check(outcome.stdout.lines(), csv_rows(run_command("doors log {drawn.options()} --csv")))
   })
 }
 
 test "days, full days and deposits match the model, in any zone and period" (seed: u16)
     with scenarios {
   drawn = draw_network(seed)
-  var expected = List<Text>()
+  var expected = Map<(Text, Text), Counts>()
   for locker in drawn.lockers {
     for size, name in network.size_names {
       if not locker.has_size(size) { continue }
       records = drawn.records(locker, size)
-      full_days = records.count(day => day.is_full)
-      seen = records.sum(day => day.deposits)
       outage_days = records.count(day => day.is_full and not day.is_full_of_parcels)
-      extra = if drawn.outages is none { "" } else { "{outage_days}" }
-      expected.push("{locker.name},{name},{records.size},{full_days},{seen},{extra}")
+      expected[(locker.name, name)] = Counts {
+        days: records.size,
+        full_days: records.count(day => day.is_full),
+        seen: records.sum(day => day.deposits),
+        outage_days: if drawn.outages is none { none } else { outage_days },
+      }
     }
   }
 
   with_report(drawn, seed, (lines, rows) => {
     (first, last) = drawn.period() else panic("there's a report")
     expect lines[0] == "{date_text(first)} to {date_text(last)} ({drawn.clocks.zone})"
-    expect rows.map(row => "{row[1..6].join(",")},{row[9..].join(",")}").sorted()
-      == expected.sorted()
+    expect rows.size == expected.size
+    expect Map.of(rows, row => ((row.site, row.size), row.counts())) == expected
   })
 }
 
@@ -1919,9 +1896,9 @@ test "no outage changes the period, the rows or the deposits seen" (seed: u16) w
   with_report(drawn, seed, (lines, rows) => {
     options = Network { ..drawn, outages: none }.options()
     expect run_command("doors log {options}").stdout.lines()[0] == lines[0]
-    plain = csv.rows(run_command("doors log {options} --csv").stdout, ',')[1..]
-    expect rows.map(row => (row[1], row[2], row[5])).sorted()
-      == plain.map(row => (row[1], row[2], row[5])).sorted()
+    plain = csv_rows(run_command("doors log {options} --csv"))
+    expect rows.map(row => (row.site, row.size, row.seen)).sorted()
+      == plain.map(row => (row.site, row.size, row.seen)).sorted()
   })
 }
 
@@ -1940,24 +1917,17 @@ test "a deposit at either end of any outage is rejected" (seed: u16) with scenar
   })
 }
 
-fn hundredths(figure: Str) -> Int {
-  figure.replace(".", "").to_int() else panic("that's a figure")
-}
-
-fn figure(amount: Int) -> Text { "{amount / 100}.{(amount % 100).zero_pad(2)}" }
-
 fn check_losses(drawn: Network, seed: Int) {
   with_report(drawn, seed, (_, rows) => {
     for size, name in network.size_names {
       lockers = drawn.lockers.filter(locker => locker.has_size(size))
       records = lockers.map(locker => drawn.records(locker, size))
       for at, loss in plain_fit.losses(records, drawn.daily_limit) {
-        row = rows.first_where(row => row[1] == lockers[at].name and row[2] == name)
-        some([_, _, _, _, _, seen, lost, demand, kind, ..]) = row else panic("it has a row")
-        expect (F64(hundredths(lost)) - 100.0 * loss.parcels).abs() <= 0.501
-        expect hundredths(demand) == hundredths("{seen}.00") + hundredths(lost)
-        is_bound = loss.is_lower_bound or drawn.always_filled(lockers[at], size)
-        expect kind == if is_bound { "lower_bound" } else { "estimate" }
+        row = rows.first_where(row => row.site == lockers[at].name and row.size == name)
+          else panic("it has a row")
+        expect (F64(row.lost) - 100.0 * loss.parcels).abs() <= 0.501
+        expect row.demand == 100 * row.seen + row.lost
+        expect row.is_lower_bound == (loss.is_lower_bound or drawn.always_filled(lockers[at], size))
       }
     }
   })
@@ -1990,18 +1960,18 @@ test "on lopsided weeks, just the days beyond five times the busiest are left ou
   option = limit.map(most => " --daily-limit {most}") else ""
   with_tool(() => {
     write_columns(sites.map(site => site.0))
-    rows = csv.rows(run_command("doors log --to 2026-03-15 --csv{option}").stdout, ',')
+    rows = csv_rows(run_command("doors log --to 2026-03-15 --csv{option}"))
     for at, loss in plain_fit.losses(sites.map(site => site.1), limit) {
       (column, days) = sites[at]
-      row = rows.first_where(row => row[1] == column.site) else panic("it has a row")
+      row = rows.first_where(row => row.site == column.site) else panic("it has a row")
       busiest = days.map(day => day.deposits).max() else panic("it has days")
-      expect hundredths(row[6]) <= 500 * busiest * days.count(day => day.is_full)
-      expect (F64(hundredths(row[6])) - 100.0 * loss.parcels).abs() <= 0.501
+      expect row.lost <= 500 * busiest * days.count(day => day.is_full)
+      expect (F64(row.lost) - 100.0 * loss.parcels).abs() <= 0.501
       always_filled = days.all(day => {
         day.is_full or days.all(other => other.weekday != day.weekday or other.deposits == 0)
       })
 
-      expect (row[8] == "lower_bound") == (loss.is_lower_bound or always_filled)
+      expect row.is_lower_bound == (loss.is_lower_bound or always_filled)
     }
   })
 }
@@ -2009,34 +1979,34 @@ test "on lopsided weeks, just the days beyond five times the busiest are left ou
 // A site's line in the ranking, without its rank, and what decides its place.
 data Entry { site: Text, line: Text, order: (Int, Int, Bool, Int) }
 
-// `sizes` is the site's rows of the CSV, which the last two tests check.
-fn expected_entry(drawn: Network, locker: network.Locker, sizes: [List<Text>]) -> Entry {
+// `sizes` is the site's rows of the CSV, whose figures other tests check.
+fn expected_entry(drawn: Network, locker: network.Locker, sizes: [Row]) -> Entry {
   days = drawn.records(locker, 0).size
-  seen = sizes.sum(row => hundredths(row[5]))
-  lost = sizes.sum(row => hundredths(row[6]))
+  seen = sizes.sum(row => row.seen)
+  lost = sizes.sum(row => row.lost)
   weekly = [lost, 100 * seen].map(
     amount => amount.mul_div(drawn.week(locker), max(days, 1), :half_even) else panic("that fits")
   )
-  had_full_day = sizes.filter(row => row[4] != "0")
+  had_full_day = sizes.filter(row => row.full_days > 0)
   always = sizes.filter(row => {
-    drawn.always_filled(locker, network.size_names.find(row[2]) else panic("that's a size"))
+    drawn.always_filled(locker, network.size_names.find(row.size) else panic("that's a size"))
   })
 
-  has_only_bounds = days > 0 and sizes.all(row => row[8] == "lower_bound")
+  has_only_bounds = days > 0 and sizes.all(row => row.is_lower_bound)
   worst: Text = if days == 0 {
     if drawn.has_opened(locker) { "closed" } else { "no events" }
   } else if always.size == sizes.size {
     "all (always filled)"
   } else if has_only_bounds {
     "all (too full to estimate)"
-  } else if (always.first() else had_full_day.min_by(row => -hundredths(row[6]))) is some(row) {
-    row[2]
+  } else if (always.first() else had_full_day.min_by(row => -row.lost)) is some(row) {
+    row.size
   } else {
     "none"
   }
 
   group = if always.size == sizes.size { 0 } else if has_only_bounds { 1 } else { 2 }
-  mark = if sizes.any(row => row[8] == "lower_bound") { ">= " } else { "" }
+  mark = if sizes.any(row => row.is_lower_bound) { ">= " } else { "" }
   Entry {
     site: locker.name,
     line: "{locker.name} {days} {seen} {mark}{figure(lost)} {mark}{figure(weekly[0])} {worst}",
@@ -2047,12 +2017,12 @@ fn expected_entry(drawn: Network, locker: network.Locker, sizes: [List<Text>]) -
 fn check_ranking(drawn: Network, seed: Int) {
   with_report(drawn, seed, (lines, rows) => {
     entries = drawn.lockers.map(locker => {
-      expected_entry(drawn, locker, rows.filter(row => row[1] == locker.name))
+      expected_entry(drawn, locker, rows.filter(row => row.site == locker.name))
     })
 
     for at, entry in entries.sorted_by(entry => (entry.order, entry.site[..])) {
       expect lines[4 + at].words().list().join(" ") == "{at + 1} {entry.line}"
-      expect rows.all(row => (row[0] == "{at + 1}") == (row[1] == entry.site))
+      expect rows.all(row => (row.rank == at + 1) == (row.site == entry.site))
       if entry.line.ends_with("(always filled)") { expect entry.line.contains(">= 0.00 >= 0.00") }
     }
   })
@@ -2083,7 +2053,8 @@ test "over whole weeks, a site loses the same a week whichever weekdays it's shu
     write_file("log", "{log}2026-03-01 18:00,Station,M1,pickup,\n")
     outcome = run_outages(outages, "--from {date_of(0)} --to {date_of(7 * weeks - 1)}")
     cells = outcome.stdout.lines()[4].words().filter(word => word != ">=")
-    expect 2 * (hundredths(cells[5]) * weeks - hundredths(cells[4])).abs() <= weeks
+    [_rank, _site, _days, _seen, lost, lost_a_week, ..] = cells else panic("it has those columns")
+    expect 2 * (hundredths(lost_a_week) * weeks - hundredths(lost)).abs() <= weeks
   })
 }
 
@@ -2108,11 +2079,11 @@ test "a daily limit never raises a loss, and changes no count, mark or warning" 
   with_report(drawn, seed, (_, rows) => {
     plain = run_command("doors log --csv {Network { ..drawn, daily_limit: none }.options()}")
     expect run_command("doors log {drawn.options()}").stderr == plain.stderr
-    uncut = csv.rows(plain.stdout, ',')[1..].sorted_by(row => (row[1], row[2]))
+    uncut = csv_rows(plain).sorted_by(row => (row.site, row.size))
     expect rows.size == uncut.size
-    for at, row in rows.sorted_by(row => (row[1], row[2])) {
-      expect row[1..6] == uncut[at][1..6] and row[8..] == uncut[at][8..]
-      expect 0 <= hundredths(row[6]) <= hundredths(uncut[at][6])
+    for at, row in rows.sorted_by(row => (row.site, row.size)) {
+      expect row == Row { ..uncut[at], rank: row.rank, lost: row.lost, demand: row.demand }
+      expect 0 <= row.lost <= uncut[at].lost
     }
   })
 }
@@ -2138,9 +2109,9 @@ test "the lowest limit that no day's demand exceeds changes nothing" (seed: u16)
 test "no site with an estimate ranks above one that has days and only bounds" (seed: u16)
     with scenarios {
   with_report(draw_network(seed), seed, (_, rows) => {
-    estimated = rows.filter(row => row[8] == "estimate").map(row => row[1])
-    first = rows.find_where(row => estimated.has(row[1])) else return
-    expect rows[first..].all(row => estimated.has(row[1]) or row[3] == "0")
+    estimated = rows.filter(row => not row.is_lower_bound).map(row => row.site)
+    first = rows.find_where(row => estimated.has(row.site)) else return
+    expect rows[first..].all(row => estimated.has(row.site) or row.days == 0)
   })
 }
 
