@@ -1,44 +1,19 @@
 // These tests run the real main on a simulated machine.
 import random
 import server/scenarios { CommandResult, run_command, start_command, write_file }
+import ./end_to_end/support/columns {
+  Column, dead_doors, library, often_full, quiet_library, small_library, station, sunday_station,
+  two_small, write_columns,
+}
 import ./end_to_end/support/printed {
   Counts, Row, csv_rows, end_warning, figure, gap_warning, hundredths, lower_bound_note,
   quiet_warning, refusal, unused_warning,
 }
+import ./end_to_end/support/tool {
+  append_to_log, compartments, date_of, events, library_warning, run_log, run_outages, with_tool,
+}
 import ./network { Clocks, Network, date_text }
 import ./plain_fit
-
-const compartments = """
-  site,compartment,size
-  Station,1,S
-  Station,2,L
-  Market,1,M
-  Library,1,S
-  Library,2,S
-  Depot,1,S
-  """
-
-// Station's large compartment is full on one of two Mondays, and Market is never empty.
-const events = """
-  time,site,compartment,event
-  2026-03-02T09:00Z,Station,2,deposit
-  2026-03-02T10:00Z,Market,1,deposit
-  2026-03-02T11:00Z,Library,1,deposit
-  2026-03-02T17:00Z,Station,2,pickup
-  2026-03-09T12:00Z,Library,1,pickup
-  """
-
-// Library's first compartment is full on all eight days, and its second is never used.
-const library_warning = unused_warning("Library", "2")
-
-fn with_tool(scene: fn()) {
-  scenarios.run(main, autostart: false, files: [("doors", compartments), ("log", events)], scene)
-}
-
-fn run_log(log: Str) -> CommandResult {
-  write_file("other", log)
-  run_command("doors other")
-}
 
 test "the report ranks the sites and gives each size's demand" with scenarios {
   with_tool(() => {
@@ -203,41 +178,6 @@ test "a reader that goes away ends the tool with 141" with scenarios {
   })
 }
 
-// `deposits` has a count for each day from Monday 2 March on. Those parcels stay from 10 to 18.
-data Column { site: Text, size: Text, doors: Int, deposits: Text, parcel_size: Text = "" }
-
-const library = Column {
-  site: "Library",
-  size: "M",
-  doors: 3,
-  deposits: "3 1 1 2 1 1 0 1 2 1 1 1 3",
-}
-
-const station = Column {
-  site: "Station",
-  size: "M",
-  doors: 2,
-  deposits: "2 2 2 2 2 2 0 2 2 2 2 2 2",
-}
-
-fn write_columns(columns: [Column]) {
-  var doors = "site,compartment,size\n", log = "time,site,compartment,event,parcel_size\n"
-  for column in columns {
-    for number in 0..column.doors {
-      door = "{column.site},{column.size}{number + 1}"
-      doors.add("{door},{column.size}\n")
-      for day, count in column.deposits.words().list() {
-        if number >= (count.to_int() else panic("that's a count")) { continue }
-        date = "2026-03-{(day + 2).zero_pad(2)}"
-        log.add("{date} 10:00,{door},deposit,{column.parcel_size}\n{date} 18:00,{door},pickup,\n")
-      }
-    }
-  }
-
-  write_file("doors", doors)
-  write_file("log", log)
-}
-
 test "a site that fills on every delivery day ranks first" with scenarios {
   with_tool(() => {
     write_columns([station, library])
@@ -397,9 +337,6 @@ test "sites that always filled go by their deposits, whatever their weekdays" wi
     }
   })
 }
-
-const quiet_library = Column { ..library, deposits: "3 2 1 2 1 2 0 2 2 1 2 2 1" }
-const sunday_station = Column { ..station, deposits: "2 2 2 2 2 2 1 2 2 2 2 2 2" }
 
 test "one Sunday parcel doesn't send a full site below one that hardly fills" with scenarios {
   with_tool(() => {
@@ -574,11 +511,6 @@ test "a site that opens late, or never does, gets no warning" with scenarios {
   })
 }
 
-const dead_doors = Column { ..station, size: "L", deposits: "" }
-
-// Both of its doors are full on seven days, of which 2 March is the first.
-const often_full = Column { ..station, deposits: "2 2 1 2 2 1 0 2 1 2 2 1 1" }
-
 test "dead doors that hide seven full days get a warning, and still count as empty" with scenarios {
   with_tool(() => {
     write_columns([often_full, quiet_library, dead_doors])
@@ -622,14 +554,12 @@ test "unused doors that hide nothing get no warning" with scenarios {
 test "a door with any event isn't unused, even if that's outside the period" with scenarios {
   with_tool(() => {
     write_columns([often_full, Column { ..dead_doors, doors: 1 }])
-    log = scenarios.read_file("log") else panic("it was written")
-    write_file(
-      "log",
-      log + each(
+    append_to_log(
+      each(
         "2026-03-01 10:00,Station,L1,pickup,\n",
         "2026-03-20 10:00,Station,L1,deposit,\n",
         "2026-03-05 10:00,Station,L1,deposit,\n2026-03-05 10:00,Station,L1,pickup,\n",
-      ),
+      )
     )
     expect run_command("doors log --from 2026-03-02 --to 2026-03-14").stderr == ""
   })
@@ -725,11 +655,6 @@ test "a rejected file exits with 1, however long its period" with scenarios {
   })
 }
 
-fn run_outages(rows: Str, options: Str = "") -> CommandResult {
-  write_file("outages", "site,compartment,from,to\n{rows}")
-  run_command("doors log --outages outages {options}".trim())
-}
-
 fn bad_outage(line: Int, message: Str) -> CommandResult {
   refusal(1, "outages: line {line}: {message}")
 }
@@ -797,8 +722,6 @@ test "a file or a value that's named like --outages isn't a second one" with sce
   })
 }
 
-const two_small = Column { site: "Station", size: "S", doors: 2, deposits: "1 2 1 1" }
-
 test "an outage that doesn't end after it begins is rejected" with scenarios {
   with_tool(() => {
     write_columns([two_small])
@@ -854,8 +777,6 @@ test "an outage's dates and local times go by the zone" with scenarios {
     expect run_outages("Library,1,2026-03-03,").exit_code == 0
   })
 }
-
-const small_library = Column { ..two_small, site: "Library" }
 
 test "a door that's out of service no longer hides a site's losses" with scenarios {
   with_tool(() => {
@@ -995,8 +916,7 @@ test "any mix of rows closes a day, and a site that's closed on all reads so" wi
       Column { site: "Mall", size: "S", doors: 1, deposits: "" },
       Column { site: "Annex", size: "S", doors: 1, deposits: "" },
     ])
-    log = scenarios.read_file("log") else panic("it was written")
-    write_file("log", "{log}2026-03-02 18:00,Mall,S1,pickup,\n")
+    append_to_log("2026-03-02 18:00,Mall,S1,pickup,\n")
     outages = """
       Station,S2,2026-03-04,2026-03-04
       Station,S1,2026-03-04 12:00,2026-03-05 00:00
@@ -1640,8 +1560,6 @@ fn follow(a: Routine, b: Routine, last_day: Int) -> World {
   world
 }
 
-fn date_of(day: Int) -> time.Date { time.date(Moment.from_seconds(1_772_409_600) + 24h * day) }
-
 test "a site is marked, bounded and first exactly when it filled on all its delivery days" (
   a: Routine,
   b: Routine,
@@ -1908,11 +1826,11 @@ test "a deposit at either end of any outage is rejected" (seed: u16) with scenar
   row = drawn.forbidden_deposit(seed) else return
   with_tool(() => {
     write_network(drawn, seed)
-    log = drawn.files(seed).1 + row
-    write_file("log", log)
+    append_to_log(row)
+    last_line = drawn.files(seed).1.count("\n") + 1
     outcome = run_command("doors log {drawn.options()}")
     expect outcome.exit_code == 1 and outcome.stdout == ""
-    expect outcome.stderr.starts_with("locker-demand: log: line {log.count("\n")}: ")
+    expect outcome.stderr.starts_with("locker-demand: log: line {last_line}: ")
     expect outcome.stderr.contains("out of service")
   })
 }
@@ -2049,8 +1967,7 @@ test "over whole weeks, a site loses the same a week whichever weekdays it's shu
     write_columns([Column { ..station, doors: 3, deposits: deposits.join(" ") }])
 
     // This pickup opens the site before the period, even if it's shut on Mondays.
-    log = scenarios.read_file("log") else panic("it was written")
-    write_file("log", "{log}2026-03-01 18:00,Station,M1,pickup,\n")
+    append_to_log("2026-03-01 18:00,Station,M1,pickup,\n")
     outcome = run_outages(outages, "--from {date_of(0)} --to {date_of(7 * weeks - 1)}")
     cells = outcome.stdout.lines()[4].words().filter(word => word != ">=")
     [_rank, _site, _days, _seen, lost, lost_a_week, ..] = cells else panic("it has those columns")
