@@ -5,15 +5,18 @@ import ./end_to_end/support/columns {
   Column, dead_doors, library, often_full, quiet_library, small_library, station, sunday_station,
   two_small, write_columns,
 }
+import ./end_to_end/support/drawn {
+  check_losses, check_ranking, draw_network, with_report, write_network,
+}
+import ./end_to_end/support/network { Clocks, Network, date_text }
+import ./end_to_end/support/plain_fit
 import ./end_to_end/support/printed {
-  Counts, Row, csv_rows, end_warning, figure, gap_warning, hundredths, lower_bound_note,
-  quiet_warning, refusal, unused_warning,
+  Counts, Row, csv_rows, end_warning, gap_warning, hundredths, lower_bound_note, quiet_warning,
+  refusal, unused_warning,
 }
 import ./end_to_end/support/tool {
   append_to_log, compartments, date_of, events, library_warning, run_log, run_outages, with_tool,
 }
-import ./network { Clocks, Network, date_text }
-import ./plain_fit
 
 test "the report ranks the sites and gives each size's demand" with scenarios {
   with_tool(() => {
@@ -1752,36 +1755,6 @@ test "neither of the other files passes with just one line" with scenarios {
   })
 }
 
-// Each network is tried without outages, and with them.
-fn draw_network(seed: Int) -> Network {
-  var drawn = Network.draw(each(Clocks.all), seed)
-  if each(false, true) { drawn.add_outages(seed) }
-  drawn
-}
-
-fn write_network(drawn: Network, seed: Int) {
-  (doors, log) = drawn.files(seed)
-  write_file("doors", doors)
-  write_file("log", log)
-  if drawn.outages is some(outages) { write_file("outages", outages) }
-}
-
-// Runs the command on a drawn network. If that has days to analyze, it passes on the lines of the
-// report and the rows of the CSV.
-fn with_report(drawn: Network, seed: Int, check: fn([Str], [Row])) {
-  with_tool(() => {
-    write_network(drawn, seed)
-    outcome = run_command("doors log {drawn.options()}")
-    expect outcome.exit_code == match drawn.period() {
-      none => 1
-      some((first, last)) => if first > last { 2 } else { 0 }
-    }
-
-    if outcome.exit_code != 0 { return }
-    check(outcome.stdout.lines(), csv_rows(run_command("doors log {drawn.options()} --csv")))
-  })
-}
-
 test "days, full days and deposits match the model, in any zone and period" (seed: u16)
     with scenarios {
   drawn = draw_network(seed)
@@ -1835,22 +1808,6 @@ test "a deposit at either end of any outage is rejected" (seed: u16) with scenar
   })
 }
 
-fn check_losses(drawn: Network, seed: Int) {
-  with_report(drawn, seed, (_, rows) => {
-    for size, name in network.size_names {
-      lockers = drawn.lockers.filter(locker => locker.has_size(size))
-      records = lockers.map(locker => drawn.records(locker, size))
-      for at, loss in plain_fit.losses(records, drawn.daily_limit) {
-        row = rows.first_where(row => row.site == lockers[at].name and row.size == name)
-          else panic("it has a row")
-        expect (F64(row.lost) - 100.0 * loss.parcels).abs() <= 0.501
-        expect row.demand == 100 * row.seen + row.lost
-        expect row.is_lower_bound == (loss.is_lower_bound or drawn.always_filled(lockers[at], size))
-      }
-    }
-  })
-}
-
 test "each loss matches a plain fit, to the last digit" (seed: u16) with scenarios {
   set_time_limit(120s)
   check_losses(draw_network(seed), seed)
@@ -1890,58 +1847,6 @@ test "on lopsided weeks, just the days beyond five times the busiest are left ou
       })
 
       expect row.is_lower_bound == (loss.is_lower_bound or always_filled)
-    }
-  })
-}
-
-// A site's line in the ranking, without its rank, and what decides its place.
-data Entry { site: Text, line: Text, order: (Int, Int, Bool, Int) }
-
-// `sizes` is the site's rows of the CSV, whose figures other tests check.
-fn expected_entry(drawn: Network, locker: network.Locker, sizes: [Row]) -> Entry {
-  days = drawn.records(locker, 0).size
-  seen = sizes.sum(row => row.seen)
-  lost = sizes.sum(row => row.lost)
-  weekly = [lost, 100 * seen].map(
-    amount => amount.mul_div(drawn.week(locker), max(days, 1), :half_even) else panic("that fits")
-  )
-  had_full_day = sizes.filter(row => row.full_days > 0)
-  always = sizes.filter(row => {
-    drawn.always_filled(locker, network.size_names.find(row.size) else panic("that's a size"))
-  })
-
-  has_only_bounds = days > 0 and sizes.all(row => row.is_lower_bound)
-  worst: Text = if days == 0 {
-    if drawn.has_opened(locker) { "closed" } else { "no events" }
-  } else if always.size == sizes.size {
-    "all (always filled)"
-  } else if has_only_bounds {
-    "all (too full to estimate)"
-  } else if (always.first() else had_full_day.min_by(row => -row.lost)) is some(row) {
-    row.size
-  } else {
-    "none"
-  }
-
-  group = if always.size == sizes.size { 0 } else if has_only_bounds { 1 } else { 2 }
-  mark = if sizes.any(row => row.is_lower_bound) { ">= " } else { "" }
-  Entry {
-    site: locker.name,
-    line: "{locker.name} {days} {seen} {mark}{figure(lost)} {mark}{figure(weekly[0])} {worst}",
-    order: (group, -weekly[0], had_full_day.is_empty(), -weekly[1]),
-  }
-}
-
-fn check_ranking(drawn: Network, seed: Int) {
-  with_report(drawn, seed, (lines, rows) => {
-    entries = drawn.lockers.map(locker => {
-      expected_entry(drawn, locker, rows.filter(row => row.site == locker.name))
-    })
-
-    for at, entry in entries.sorted_by(entry => (entry.order, entry.site[..])) {
-      expect lines[4 + at].words().list().join(" ") == "{at + 1} {entry.line}"
-      expect rows.all(row => (row.rank == at + 1) == (row.site == entry.site))
-      if entry.line.ends_with("(always filled)") { expect entry.line.contains(">= 0.00 >= 0.00") }
     }
   })
 }
