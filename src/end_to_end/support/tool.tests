@@ -51,5 +51,7 @@ pub fn append_to_log(rows: Str) {
   write_file("log", "{log}{rows}")
 }
 
+pub type DayNumber = Int where 0 <= it < 28
+
 // Day 0 is Monday 2 March.
 pub fn date_of(day: Int) -> time.Date { time.date(Moment.from_seconds(1_772_409_600) + 24h * day) }
