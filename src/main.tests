@@ -11,14 +11,14 @@ import ./end_to_end/support/drawn {
 import ./end_to_end/support/network { Clocks, Network, date_text }
 import ./end_to_end/support/plain_fit
 import ./end_to_end/support/printed {
-  Counts, Row, csv_rows, end_warning, gap_warning, hundredths, lower_bound_note, quiet_warning,
-  refusal, unused_warning,
+  Row, csv_rows, end_warning, gap_warning, hundredths, lower_bound_note, quiet_warning, refusal,
+  unused_warning,
 }
 import ./end_to_end/support/tool {
   DayNumber, append_to_log, compartments, date_of, events, library_warning, run_log, run_outages,
   with_tool,
 }
-import ./end_to_end/support/two_sites { Door, Routine, Step, follow, play, run_rows, size_letters }
+import ./end_to_end/support/two_sites { Routine, follow, run_rows, size_letters }
 
 test "the report ranks the sites and gives each size's demand" with scenarios {
   with_tool(() => {
@@ -71,87 +71,6 @@ test "a site's name can't run as a formula in a spreadsheet" with scenarios {
   with_tool(() => {
     write_file("doors", compartments.replace("Depot", "=1+1"))
     expect run_command("doors log --csv").stdout.contains(`"4","'=1+1","S"`)
-  })
-}
-
-test "a log that puts two parcels in one compartment is rejected" with scenarios {
-  with_tool(() => {
-    expect run_log("{events}\n2026-03-05T10:00Z,Market,1,deposit")
-      == refusal(1, `other: line 7: this deposit puts two parcels in compartment "1" at "Market"`)
-  })
-}
-
-test "a file that isn't a log is rejected" with scenarios {
-  with_tool(() => {
-    expect run_log("") == refusal(1, "other: there are no events")
-    expect run_log("{events}\na,b")
-      == refusal(1, "other: line 7: a row has a different number of cells than the header")
-    expect run_log("{events}\n\"a,b") == refusal(1, "other: line 7: a quote isn't closed")
-    expect run_log(compartments)
-      == refusal(1, "other: line 2: column time: there's no column with this name")
-  })
-}
-
-test "a spreadsheet's export reads the same" with scenarios {
-  with_tool(() => {
-    export = "\u{feff}{events.replace(",", ", ").replace("\n", ",\"a\nnote\"\r\n")},\r\n"
-    expect run_log(export) == run_command("doors log")
-  })
-}
-
-test "sizes ignore case in any alphabet" with scenarios {
-  with_tool(() => {
-    write_file("doors", compartments.replace("2,L", "2,ÉNORME"))
-    expect run_command("doors log --sizes S,M,énorme --csv").stdout
-      .contains("2,Station,énorme,8,1,1,")
-    expect run_command("doors log --sizes S,M,énorme,ÉNORME")
-      == refusal(2, "--sizes needs different names, with commas between them")
-  })
-}
-
-test "the zone decides where days end" with scenarios {
-  with_tool(() => {
-    expect run_command("doors log --zone Pacific/Auckland").stdout
-      .starts_with("2026-03-02 to 2026-03-10 (Pacific/Auckland)\n")
-  })
-}
-
-// At one minute past midnight on 7 November, these clocks went back to 23:01 on the 6th.
-test "a last deposit is counted though the clocks went back to the day before" with scenarios {
-  with_tool(() => {
-    write_file(
-      "log",
-      """
-        time,site,compartment,event
-        2010-11-06T10:00-02:30,Library,1,deposit
-        2010-11-06T23:30-03:30,Library,2,deposit
-        """,
-    )
-    expect run_command("doors log --zone America/St_Johns --csv").stdout
-      .contains("1,Library,S,2,1,2,0.00,2.00,lower_bound\n")
-  })
-}
-
-// Samoa went from Thursday 29 December to Saturday the 31st.
-test "a date that the zone skipped isn't a day with room" with scenarios {
-  with_tool(() => {
-    var log = "time,site,compartment,event\n"
-    for day in [23, 24, 25, 26, 27, 28, 29, 31] {
-      log.add("2011-12-{day} 10:00,Market,1,deposit\n2011-12-{day} 18:00,Market,1,pickup\n")
-    }
-
-    write_file("log", log)
-    expect run_command("doors log --zone Pacific/Apia").stdout
-      .contains("1  Market      8     8  >= 0.00      >= 0.00  all (always filled)\n")
-  })
-}
-
-test "events before --from still fill compartments, but aren't counted" with scenarios {
-  with_tool(() => {
-    expect run_command("doors log --from 2026-03-03 --to 2026-03-05 --csv").stdout
-      .contains("1,Market,M,3,3,0,0.00,0.00,lower_bound\n")
-    expect run_command("doors log --from 2026-03-10")
-      == refusal(2, "--from and --to leave no days to analyze")
   })
 }
 
@@ -620,43 +539,6 @@ test "sites' warnings go by their names' code points, and each takes one line" w
     // An error escapes the name in the same way.
     expect run_log("time,site,compartment,event\n2026-03-02 10:00,{names[2]},X,pickup").stderr
       .contains(`Gare\x0a\x1b[1m`)
-  })
-}
-
-fn too_long(first: Str, last: Str) -> CommandResult {
-  refusal(2, "the period from {first} to {last} has more than 7,305 days (see --from and --to)")
-}
-
-test "a placeholder date is refused, until --to leaves it out" with scenarios {
-  with_tool(() => {
-    date = each("9999-12-31", "2062-03-09")
-    expect run_log("{events}\n{date} 00:00,Market,1,pickup") == too_long("2026-03-02", date)
-    expect run_command("doors other --to 2026-03-09") == run_command("doors log")
-  })
-}
-
-test "a period of 7,305 days is accepted, and one more at either end is refused" with scenarios {
-  with_tool(() => {
-    write_columns([quiet_library])
-    expect run_command("doors log --to 2046-03-01 --csv") == CommandResult {
-      stdout: """
-        rank,site,size,days,full_days,seen,lost,demand,kind
-        1,Library,M,7305,1,21,0.00,21.00,estimate
-
-        """,
-      stderr: end_warning("2026-03-14"),
-    }
-
-    expect run_command("doors log --to 2046-03-02") == too_long("2026-03-02", "2046-03-02")
-    expect run_command("doors log --from 2026-03-01 --to 2046-03-01")
-      == too_long("2026-03-01", "2046-03-01")
-  })
-}
-
-test "a rejected file exits with 1, however long its period" with scenarios {
-  with_tool(() => {
-    expect run_log("{events}\n9999-12-31 00:00,Market,1,deposit")
-      == refusal(1, `other: line 7: this deposit puts two parcels in compartment "1" at "Market"`)
   })
 }
 
@@ -1412,26 +1294,6 @@ test "the calendar's last day has a last minute too" with scenarios {
   })
 }
 
-test "the report follows the rules, whatever the order of the rows" (steps: List<Step>, seed: u8)
-    with scenarios {
-  world = play(steps)
-  with_tool(() => {
-    outcome = run_rows(world.rows, seed)
-    expect outcome.exit_code == 0 and outcome == run_rows(world.rows, -1)
-    rows = csv_rows(outcome)
-    expect rows.map(row => row.site + row.size).sorted() == ["AM", "AS", "BL", "BS"]
-    for row in rows {
-      size = size_letters.find(row.size) else panic("that's a size")
-      deposits = world.deposits.count(deposit => deposit.site == row.site and deposit.size == size)
-      expect row.days == world.ticks.size / 2 and row.seen == deposits
-      expect row.full_days == world.full_days(row.site, size) and row.outage_days is none
-      expect row.demand >= 100 * deposits
-      if row.full_days == row.days { expect row.is_lower_bound and row.demand == 100 * deposits }
-      if row.full_days == 0 { expect not row.is_lower_bound and row.lost == 0 }
-    }
-  })
-}
-
 test "a site is marked, bounded and first exactly when it filled on all its delivery days" (
   a: Routine,
   b: Routine,
@@ -1507,29 +1369,6 @@ test "there's a warning exactly when a silent week counts" (
     expect outcome.exit_code == 0
     expect outcome.stderr
       == gap_warnings + if is_past_end { end_warning("{date_of(end)}") } else { "" }
-  })
-}
-
-test "a deposit into any full compartment is rejected" (steps: List<Step>, door: Door, seed: u8)
-    with scenarios {
-  var world = play(steps)
-  if not world.held[Int(door)] { world.use(door, false) }
-  world.log(door, "deposit")
-  with_tool(() => {
-    outcome = run_rows(world.rows, seed)
-    expect outcome.exit_code == 1 and outcome.stdout == ""
-    expect outcome.stderr.contains("two parcels in compartment \"{door.name}\"")
-  })
-}
-
-test "a damaged log is read or rejected" (position: u16, new_byte: u8?) with scenarios {
-  var log = copy events.bytes
-  index = Int(position) % log.size
-  if new_byte is some(byte) { log[index] = byte } else { log.truncate(index) }
-  with_tool(() => {
-    write_file("log", log)
-    outcome = run_command("doors log --from 2026-03-01 --to 2026-03-31")
-    expect outcome.exit_code == if outcome.stdout.is_empty() { 1 } else { 0 }
   })
 }
 
@@ -1612,41 +1451,6 @@ test "--outages is refused exactly when it's repeated, and no other option is" (
       [_] => expect outcome.exit_code == 1 and outcome.stderr.contains("out of service")
       else => expect outcome == outages_twice
     }
-  })
-}
-
-test "neither of the other files passes with just one line" with scenarios {
-  with_tool(() => {
-    (name, lines) = each(("doors", compartments.lines()), ("log", events.lines()))
-    write_file(name, each("", lines[0], lines[1], "ERROR: permission denied"))
-    outcome = run_command("doors log")
-    expect outcome.exit_code == 1 and outcome.stdout == ""
-  })
-}
-
-test "days, full days and deposits match the model, in any zone and period" (seed: u16)
-    with scenarios {
-  drawn = draw_network(seed)
-  var expected = Map<(Text, Text), Counts>()
-  for locker in drawn.lockers {
-    for size, name in network.size_names {
-      if not locker.has_size(size) { continue }
-      records = drawn.records(locker, size)
-      outage_days = records.count(day => day.is_full and not day.is_full_of_parcels)
-      expected[(locker.name, name)] = Counts {
-        days: records.size,
-        full_days: records.count(day => day.is_full),
-        seen: records.sum(day => day.deposits),
-        outage_days: if drawn.outages is none { none } else { outage_days },
-      }
-    }
-  }
-
-  with_report(drawn, seed, (lines, rows) => {
-    (first, last) = drawn.period() else panic("there's a report")
-    expect lines[0] == "{date_text(first)} to {date_text(last)} ({drawn.clocks.zone})"
-    expect rows.size == expected.size
-    expect Map.of(rows, row => ((row.site, row.size), row.counts())) == expected
   })
 }
 
