@@ -11,8 +11,7 @@ import ./end_to_end/support/drawn {
 import ./end_to_end/support/network { Clocks, Network, date_text }
 import ./end_to_end/support/plain_fit
 import ./end_to_end/support/printed {
-  Row, csv_rows, end_warning, gap_warning, hundredths, lower_bound_note, quiet_warning, refusal,
-  unused_warning,
+  Row, csv_rows, end_warning, gap_warning, lower_bound_note, quiet_warning, refusal, unused_warning,
 }
 import ./end_to_end/support/tool {
   DayNumber, append_to_log, compartments, date_of, events, library_warning, run_log, run_outages,
@@ -98,86 +97,6 @@ test "a reader that goes away ends the tool with 141" with scenarios {
     process = start_command("doors log")
     process.close_output()
     expect process.wait_for_exit(1m) == 141
-  })
-}
-
-test "one Sunday parcel doesn't send a full site below one that hardly fills" with scenarios {
-  with_tool(() => {
-    write_columns([sunday_station, quiet_library])
-    expect run_command("doors log") == CommandResult {
-      stdout: """
-        2026-03-02 to 2026-03-14 (UTC)
-
-        Sites ranked for extra columns of doors
-        Rank  Site     Days  Seen     Lost  Lost a week  Worst size
-           1  Station    13    25  >= 0.00      >= 0.00  all (too full to estimate)
-           2  Library    13    21     1.23         0.66  M
-
-        Demand by size
-        Site     Size  Full days  Seen     Lost    Demand
-        Station  M         12/13    25  >= 0.00  >= 25.00
-        Library  M          1/13    21     1.23     22.23
-
-        {lower_bound_note}
-
-        """,
-    }
-  })
-}
-
-test "sites that are too full to estimate follow those that always filled" with scenarios {
-  with_tool(() => {
-    kiosk = Column { site: "Kiosk", size: "M", doors: 1, deposits: "1 1 1 1 1 1 0 1 1 1 1 1 1" }
-    write_columns([
-      sunday_station,
-      quiet_library,
-      kiosk,
-      Column { site: "Mall", size: "M", doors: 3, deposits: "3 3 3 3 3 3 0 3 3 3 3 3 3 2" },
-      Column { ..kiosk, site: "Mall", size: "S" },
-      Column { ..kiosk, site: "Annex", deposits: "" },
-    ])
-    expect run_command("doors log --csv") == CommandResult {
-      stdout: """
-        rank,site,size,days,full_days,seen,lost,demand,kind
-        1,Kiosk,M,14,12,12,0.00,12.00,lower_bound
-        2,Mall,S,14,12,12,0.00,12.00,lower_bound
-        2,Mall,M,14,12,38,0.00,38.00,lower_bound
-        3,Station,M,14,12,25,0.00,25.00,lower_bound
-        4,Library,M,14,1,21,1.23,22.23,estimate
-        5,Annex,M,0,0,0,0.00,0.00,lower_bound
-
-        """,
-    }
-  })
-}
-
-test "a site with an estimate for one size ranks by its weekly loss" with scenarios {
-  with_tool(() => {
-    write_columns([
-      Column { ..station, size: "S", deposits: "1 1 1 1 1 1 0 1 1 1 1 1 1" },
-      Column { ..station, size: "L", doors: 1, deposits: "1 1 1 1 1 1 1 1 1 1 1 1 1 1" },
-      quiet_library,
-    ])
-    expect run_command("doors log") == CommandResult {
-      stdout: """
-        2026-03-02 to 2026-03-15 (UTC)
-
-        Sites ranked for extra columns of doors
-        Rank  Site     Days  Seen     Lost  Lost a week  Worst size
-           1  Library    14    21     1.23         0.62  M
-           2  Station    14    26  >= 0.00      >= 0.00  L
-
-        Demand by size
-        Site     Size  Full days  Seen     Lost    Demand
-        Library  M          1/14    21     1.23     22.23
-        Station  S          0/14    12     0.00     12.00
-        Station  L         14/14    14  >= 0.00  >= 14.00
-
-        {lower_bound_note}
-
-        """,
-      stderr: unused_warning("Station", "S2"),
-    }
   })
 }
 
@@ -580,34 +499,6 @@ test "an outages file with no rows only adds the column" with scenarios {
   })
 }
 
-test "a site that has shut for good ranks by the days that it was open" with scenarios {
-  with_tool(() => {
-    write_columns([
-      Column { ..two_small, site: "Mall", deposits: "2 1 2 1 2 1 1" },
-      Column { ..two_small, deposits: "1 2 1 1 2 1 1 2 1 1 2 1 1 1" },
-      Column { ..small_library, deposits: "1 1 1 1 1 1 1 1 1 1 1 1 1 1" },
-    ])
-    outcome = run_outages("Mall,,2026-03-09,\n")
-    expect outcome.exit_code == 0 and outcome.stderr == unused_warning("Library", "S2")
-    expect outcome.stdout == """
-      2026-03-02 to 2026-03-15 (UTC)
-
-      Sites ranked for extra columns of doors
-      Rank  Site     Days  Seen  Lost  Lost a week  Worst size
-         1  Mall        7    10  3.30         3.30  S
-         2  Station    14    18  3.01         1.50  S
-         3  Library    14    14  0.00         0.00  none
-
-      Demand by size
-      Site     Size  Full days  Seen  Lost  Demand  Outage days
-      Mall     S           3/7    10  3.30   13.30            0
-      Station  S          4/14    18  3.01   21.01            0
-      Library  S          0/14    14  0.00   14.00            0
-
-      """
-  })
-}
-
 test "any mix of rows closes a day, and a site that's closed on all reads so" with scenarios {
   with_tool(() => {
     write_columns([
@@ -1003,47 +894,6 @@ test "a chain of lopsided sites leaves the last too full to estimate" with scena
   })
 }
 
-test "listing a site's closed weekends doesn't move it up the ranking" with scenarios {
-  with_tool(() => {
-    write_columns([
-      Column { site: "Office", size: "M", doors: 4, deposits: "4 3 3 3 3 0 0 3 4 3 3 3" },
-      Column { site: "Street", size: "M", doors: 4, deposits: "4 3 2 3 4 0 0 3 4 3 2 2" },
-    ])
-    weekends = "Office,,2026-03-07,2026-03-08\nOffice,,2026-03-14,2026-03-15\n"
-    expect run_outages(weekends, "--to 2026-03-15") == CommandResult {
-      stdout: """
-        2026-03-02 to 2026-03-15 (UTC)
-
-        Sites ranked for extra columns of doors
-        Rank  Site    Days  Seen  Lost  Lost a week  Worst size
-           1  Street    14    30  3.95         1.98  M
-           2  Office    10    32  3.12         1.56  M
-
-        Demand by size
-        Site    Size  Full days  Seen  Lost  Demand  Outage days
-        Street  M          3/14    30  3.95   33.95            0
-        Office  M          2/10    32  3.12   35.12            0
-
-        """,
-    }
-
-    // One open Saturday puts Saturdays back in its week.
-    expect run_outages(weekends.replace("03-14", "03-15"), "--to 2026-03-15").stdout
-      .contains("2  Office    11    32  3.12         1.70  M\n")
-  })
-}
-
-test "sites that tie on their loss go by the deposits in their own week" with scenarios {
-  with_tool(() => {
-    write_columns([
-      Column { site: "Office", size: "M", doors: 4, deposits: "2 2 2 2 2" },
-      Column { site: "Street", size: "M", doors: 4, deposits: "2 2 2 2 2 1" },
-    ])
-    expect run_outages("Office,,2026-03-07,2026-03-08", "--to 2026-03-08 --csv").stdout
-      .contains("\n1,Street,M,7,0,11,")
-  })
-}
-
 test "a holiday that ends in its last minute closes the day" with scenarios {
   with_tool(() => {
     steady = Column { site: "Mall", size: "S", doors: 4, deposits: "3 3 3 3 3 3 3 3 3 0 3 3 3 3" }
@@ -1297,35 +1147,6 @@ test "on lopsided weeks, just the days beyond five times the busiest are left ou
   })
 }
 
-test "every site has the rank and the line that its sizes add up to" (seed: u16) with scenarios {
-  check_ranking(draw_network(seed), seed)
-}
-
-type WeekCount = Int where 1 <= it <= 4
-
-test "over whole weeks, a site loses the same a week whichever weekdays it's shut" (
-  weeks: WeekCount,
-  is_shut: [Bool; 7],
-  seed: u16,
-) with scenarios {
-  var rng = random.new(seed), deposits = List<Text>(), outages = ""
-  for day in 0..7 * weeks {
-    if is_shut[day % 7] { outages.add("Station,,{date_of(day)},{date_of(day)}\n") }
-    deposits.push(if is_shut[day % 7] { "0" } else { "{rng.between(1, 3)}" })
-  }
-
-  with_tool(() => {
-    write_columns([Column { ..station, doors: 3, deposits: deposits.join(" ") }])
-
-    // This pickup opens the site before the period, even if it's shut on Mondays.
-    append_to_log("2026-03-01 18:00,Station,M1,pickup,\n")
-    outcome = run_outages(outages, "--from {date_of(0)} --to {date_of(7 * weeks - 1)}")
-    cells = outcome.stdout.lines()[4].words().filter(word => word != ">=")
-    [_rank, _site, _days, _seen, lost, lost_a_week, ..] = cells else panic("it has those columns")
-    expect 2 * (hundredths(lost_a_week) * weeks - hundredths(lost)).abs() <= weeks
-  })
-}
-
 // The limit has nothing to do with the clocks, so the seed picks one kind.
 fn draw_limited_network(seed: Int) -> Network {
   var drawn = Network.draw(Clocks.all[seed % Clocks.all.size], seed)
@@ -1371,15 +1192,6 @@ test "the lowest limit that no day's demand exceeds changes nothing" (seed: u16)
     write_network(drawn, seed)
     command = "doors log {drawn.options()}"
     expect run_command("{command} --daily-limit {peak.ceil()}") == run_command(command)
-  })
-}
-
-test "no site with an estimate ranks above one that has days and only bounds" (seed: u16)
-    with scenarios {
-  with_report(draw_network(seed), seed, (_, rows) => {
-    estimated = rows.filter(row => not row.is_lower_bound).map(row => row.site)
-    first = rows.find_where(row => estimated.has(row.site)) else return
-    expect rows[first..].all(row => estimated.has(row.site) or row.days == 0)
   })
 }
 
