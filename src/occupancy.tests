@@ -1,6 +1,4 @@
-fn span(from: Int, to: Int) -> Span {
-  Span { from: Moment.from_seconds(from), to: Moment.from_seconds(to) }
-}
+import ./samples { span }
 
 test "a size is available while a larger compartment is free" {
   site = [Compartment("S1", 0, [span(1, 9)]), Compartment("M1", 1, [span(3, 5), span(7, 12)])]

@@ -1,4 +1,10 @@
+// Short ways to write the values that several modules' tests need.
 import ./days { Observation }
+import ./spans { Span }
+
+pub fn at(second: Int) -> Moment { Moment.from_seconds(second) }
+
+pub fn span(from: Int, to: Int) -> Span { Span { from: at(from), to: at(to) } }
 
 // Reads daily deposits from a Monday on, such as "3 5+ 0". A plus marks a day that filled.
 pub fn observations(counts: Str) -> List<Observation> {

@@ -1,6 +1,4 @@
-fn at(second: Int) -> Moment { Moment.from_seconds(second) }
-
-fn span(from: Int, to: Int) -> Span { Span { from: at(from), to: at(to) } }
+import ./samples { at, span }
 
 test "spans that overlap or touch are merged, in any order" {
   expect merge([span(8, 9), span(3, 5), span(1, 3), span(7, 7), span(2, 4)])

@@ -1,4 +1,4 @@
-fn at(second: Int) -> Moment { Moment.from_seconds(second) }
+import ./samples { at, span }
 
 // Each event's line number is its time.
 fn events(seconds: [Int]) -> List<Event> {
@@ -6,8 +6,7 @@ fn events(seconds: [Int]) -> List<Event> {
 }
 
 test "each deposit is paired with the next pickup" {
-  expect pair(events([1, 5]), events([3]))
-    == [Span { from: at(1), to: at(3) }, Span { from: at(5), to: far_ahead }]
+  expect pair(events([1, 5]), events([3])) == [span(1, 3), Span { from: at(5), to: far_ahead }]
   expect pair([], []).is_empty()
 }
 
@@ -29,6 +28,6 @@ test "a pickup from a compartment that's known to be empty is rejected" {
 
 test "events at the same instant are taken in the order that's possible" {
   expect pair(events([1, 2]), events([2])).size == 2
-  expect pair(events([1, 5]), events([1]))[0] == Span { from: at(1), to: at(1) }
+  expect pair(events([1, 5]), events([1]))[0] == span(1, 1)
   expect pair(events([1]), events([1, 5]))[0] == Span { from: long_ago, to: at(1) }
 }
