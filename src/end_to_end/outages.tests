@@ -222,6 +222,35 @@ test "an outage that ends in a day's last minute takes no deposit until midnight
   })
 }
 
+// At midnight on 4 April, these clocks go back to 23:00.
+test "a 23:59:59 that's shown twice is the first, and doesn't close the day" with scenarios {
+  with_tool(() => {
+    mall = Column {
+      site: "Mall",
+      size: "M",
+      doors: 3,
+      deposits: "{"0 ".repeat(21)}{"2 ".repeat(12)}0 2",
+    }
+
+    write_columns([mall, Column { ..mall, site: "Park" }, Column { ..mall, site: "Station" }])
+    outages = """
+      Mall,,2026-04-04,2026-04-04
+      Park,,2026-04-04 00:00,2026-04-04T23:59:59-04:00
+      Station,,2026-04-04 00:00,2026-04-04 23:59:59
+      """
+    expect run_outages(outages, "--zone America/Santiago --csv") == CommandResult {
+      stdout: """
+        rank,site,size,days,full_days,seen,lost,demand,kind,outage_days
+        1,Station,M,14,1,26,2.00,28.00,estimate,1
+        2,Mall,M,13,0,26,0.00,26.00,estimate,0
+        3,Park,M,13,0,26,0.00,26.00,estimate,0
+
+        """,
+      stderr: unused_warning("Mall", "M3") + unused_warning("Park", "M3"),
+    }
+  })
+}
+
 test "the calendar's last day has a last minute too" with scenarios {
   with_tool(() => {
     write_file("log", "time,site,compartment,event\n9999-12-31 10:00,Market,1,pickup")

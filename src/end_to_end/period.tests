@@ -1,10 +1,10 @@
 // Tests which days are analyzed, in any zone, and what's counted on each.
 import server/scenarios { CommandResult, run_command, write_file }
-import ./support/columns { quiet_library, write_columns }
+import ./support/columns { Column, quiet_library, station, write_columns }
 import ./support/drawn { draw_network, with_report }
 import ./support/network { date_text }
 import ./support/printed { Counts, end_warning, refusal }
-import ./support/tool { events, run_log, with_tool }
+import ./support/tool { append_to_log, date_of, events, run_log, with_tool }
 
 fn too_long(first: Str, last: Str) -> CommandResult {
   refusal(2, "the period from {first} to {last} has more than 7,305 days (see --from and --to)")
@@ -14,6 +14,33 @@ test "the zone decides where days end" with scenarios {
   with_tool(() => {
     expect run_command("doors log --zone Pacific/Auckland").stdout
       .starts_with("2026-03-02 to 2026-03-10 (Pacific/Auckland)\n")
+  })
+}
+
+// The clocks go forward on 29 March. Both doors are full from 23:30 that day until 00:30.
+test "times with and without offsets fall on the local days as the clocks change" with scenarios {
+  with_tool(() => {
+    write_columns([Column { ..station, deposits: "{"0 ".repeat(14)}1 2 1 1 2 1 1 1 1 2 1 1 1" }])
+    append_to_log("""
+      2026-03-28T23:30Z,Station,M1,deposit,
+      2026-03-29T21:30Z,Station,M2,deposit,
+      2026-03-29T22:30Z,Station,M1,pickup,
+      2026-03-30T01:00+02:00,Station,M2,pickup,
+      """)
+    expect run_command("doors log --zone Europe/Paris") == CommandResult {
+      stdout: """
+        2026-03-16 to 2026-03-30 (Europe/Paris)
+
+        Sites ranked for extra columns of doors
+        Rank  Site     Days  Seen  Lost  Lost a week  Worst size
+           1  Station    15    18  4.50         2.10  M
+
+        Demand by size
+        Site     Size  Full days  Seen  Lost  Demand
+        Station  M          5/15    18  4.50   22.50
+
+        """,
+    }
   })
 }
 
@@ -53,6 +80,43 @@ test "events before --from still fill compartments, but aren't counted" with sce
       .contains("1,Market,M,3,3,0,0.00,0.00,lower_bound\n")
     expect run_command("doors log --from 2026-03-10")
       == refusal(2, "--from and --to leave no days to analyze")
+  })
+}
+
+test "a parcel from before the log fills its door, and so does one that stays" with scenarios {
+  with_tool(() => {
+    write_columns([Column { ..station, deposits: "1 1 1 1 0 1 1 0 1 1 1 1 0 1" }])
+    append_to_log("2026-03-05 12:00,Station,M2,pickup,\n2026-03-14 09:00,Station,M2,deposit,\n")
+    expect run_command("doors log --from 2026-03-03 --csv") == CommandResult {
+      stdout: """
+        rank,site,size,days,full_days,seen,lost,demand,kind
+        1,Station,M,13,4,11,3.56,14.56,estimate
+
+        """,
+    }
+  })
+}
+
+test "one parcel that arrives as another leaves doesn't make a full day" with scenarios {
+  with_tool(() => {
+    write_columns([Column { ..station, deposits: "" }])
+    for day in 0..7 {
+      append_to_log("""
+        {date_of(day)} 09:00,Station,M1,deposit,
+        {date_of(day)} 12:00,Station,M2,deposit,
+        {date_of(day)} 12:00,Station,M1,pickup,
+        {date_of(day)} 18:00,Station,M2,pickup,
+
+        """)
+    }
+
+    expect run_command("doors log --csv") == CommandResult {
+      stdout: """
+        rank,site,size,days,full_days,seen,lost,demand,kind
+        1,Station,M,7,0,14,0.00,14.00,estimate
+
+        """,
+    }
   })
 }
 

@@ -99,6 +99,31 @@ test "no site with an estimate ranks above one that has days and only bounds" (s
   })
 }
 
+test "a site that opened late ranks by its own days" with scenarios {
+  with_tool(() => {
+    write_columns([
+      Column { ..station, site: "Old", deposits: "2 1 1 2 1 1 1 2 1 1 1 2 1 1 1 1 2 1 1 1 2" },
+      Column { ..station, site: "New", deposits: "0 0 0 0 0 0 0 0 0 0 0 0 0 0 2 1 2 1 1 2 1" },
+    ])
+    expect run_command("doors log") == CommandResult {
+      stdout: """
+        2026-03-02 to 2026-03-22 (UTC)
+
+        Sites ranked for extra columns of doors
+        Rank  Site  Days  Seen  Lost  Lost a week  Worst size
+           1  New      7    10  3.86         3.86  M
+           2  Old     21    27  5.14         1.71  M
+
+        Demand by size
+        Site  Size  Full days  Seen  Lost  Demand
+        New   M           3/7    10  3.86   13.86
+        Old   M          6/21    27  5.14   32.14
+
+        """,
+    }
+  })
+}
+
 test "a site that has shut for good ranks by the days that it was open" with scenarios {
   with_tool(() => {
     write_columns([

@@ -1,5 +1,6 @@
 // Writes the files from a count of each day's deposits, and has the sites that many tests use.
 import server/scenarios { write_file }
+import ./tool { date_of }
 
 // `deposits` has a count for each day from Monday 2 March on. Those parcels stay from 10 to 18.
 pub data Column { site: Text, size: Text, doors: Int, deposits: Text, parcel_size: Text = "" }
@@ -12,7 +13,7 @@ pub fn write_columns(columns: [Column]) {
       doors.add("{door},{column.size}\n")
       for day, count in column.deposits.words().list() {
         if number >= (count.to_int() else panic("that's a count")) { continue }
-        date = "2026-03-{(day + 2).zero_pad(2)}"
+        date = date_of(day)
         log.add("{date} 10:00,{door},deposit,{column.parcel_size}\n{date} 18:00,{door},pickup,\n")
       }
     }
