@@ -6,7 +6,7 @@ import ./evidence { Week }
 import ./facts
 import ./model { Rates }
 import ./occupancy
-import ./records { Site }
+import ./site { Site }
 
 pub data SizeEstimate { size: Size, estimate: Estimate, always_filled: Bool, outage_days: Size }
 

@@ -2,7 +2,7 @@
 import ./days { Day, Observation, Weekday }
 import ./model { Rates }
 import ./occupancy
-import ./records { Site }
+import ./site { Site }
 import ./spans { covers }
 
 // A site's days run from its first event to the end of the period, apart from the closed ones.

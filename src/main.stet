@@ -13,8 +13,9 @@ import ./days { Day }
 import ./estimate { DailyLimit }
 import ./period { Period, Silence }
 import ./ranking
-import ./records { CompartmentRow, EventRow, OutageRow, Records, Rejection, Site }
+import ./records { CompartmentRow, EventRow, OutageRow, Records, Rejection }
 import ./report
+import ./site { Site }
 import ./unused
 
 // Estimates the parcels that full lockers turned away, and ranks sites for extra doors.

@@ -3,7 +3,7 @@ import ./analysis { SiteEstimate }
 import ./days { Day, are_consecutive }
 import ./estimate { DailyLimit, Estimate, Parcels }
 import ./facts
-import ./records { Site }
+import ./site { Site }
 
 // The weekly figures compare sites that were in service for different times.
 pub type Standing {

@@ -3,11 +3,12 @@ import csv
 import time
 import unicode
 import zone
-import ./days { Day }
+import ./days
 import ./occupancy { Compartment }
-import ./period
-import ./spans { Span, are_apart, covers, far_ahead, long_ago }
+import ./site { Site, none_is_before }
+import ./spans { Span, are_apart, covers }
 import ./stays { Event }
+import ./timestamps
 
 pub data CompartmentRow { site: Text, compartment: Text, size: Text }
 pub CompartmentRow is csv.Csv
@@ -20,69 +21,6 @@ pub OutageRow is csv.Csv
 
 // Why a file can't be used, and the line that shows it.
 pub data Rejection { line: Int, message: Text }
-
-// A site whose history has been checked.
-pub type Site {
-  pub readonly name: Text,
-  pub readonly compartments: List<Compartment>,
-  pub readonly closures: List<Span>,          // when all its compartments are out of service
-  pub readonly deposits: List<List<Moment>>,  // for each parcel size
-  pub readonly first_event: Moment?,
-  pub readonly event_dates: List<time.Date>,
-}
-  claim are_apart(@closures)
-  claim period.are_in_order(@event_dates)
-  claim every times in @deposits { days.are_in_order(times) }
-  claim none_is_before(@deposits, @first_event)
-
-  // Closed days are left out, so no deposit may be on one.
-  claim every times in @deposits {
-    every moment in times { not covers(@closures, moment) }
-  }
-
-// The days before a site's first event are left out, so no deposit may be on one.
-spec fn none_is_before(deposits: [List<Moment>], first_event: Moment?) -> Bool {
-  every times in deposits {
-    every moment in times { first_event is some(first) and first <= moment }
-  }
-}
-
-// `shut` has the outages of the whole site.
-pub fn Site.new(
-  take name: Text,
-  take compartments: List<Compartment>,
-  take deposits: List<List<Moment>>,
-  first_event: Moment?,
-  event_dates: [time.Date],
-  shut: [Span] = [],
-) -> Site {
-  proved require none_is_before(deposits, first_event)
-  proved require every times in deposits {
-    every moment in times { not occupancy.are_all_out(compartments, shut, moment) }
-  }
-
-  claim result.deposits.size == (old deposits).size
-    and every size, times in old deposits { is_permutation(result.deposits[size], times) }
-  claim every moment: Moment {
-    covers(result.closures, moment) == occupancy.are_all_out(result.compartments, shut, moment)
-  }
-
-  for edit times in deposits { times.sort() }
-  closures = occupancy.closures(compartments, shut)
-  Site { name, compartments, closures, deposits, first_event, event_dates: event_dates.sorted() }
-}
-
-pub fn Site.is_closed_on(self, day: Day) -> Bool { spans.covers_all(@closures, day.span) }
-
-pub fn Site.has_outages(self) -> Bool {
-  @closures.size > 0 or @compartments.any(compartment => compartment.outages.size > 0)
-}
-
-// Returns the site as it would be if the file left out its unused compartments. It keeps its
-// closures, and so its days.
-pub fn Site.without_unused(self) -> Site {
-  Site { ..self, compartments: @compartments.filter(compartment => not compartment.is_unused()) }
-}
 
 type CompartmentLog {
   size: Size,
@@ -147,8 +85,8 @@ pub fn Records.add_compartment(edit self, row: CompartmentRow, line: Int) {
 }
 
 pub fn Records.add_outage(edit self, row: OutageRow, line: Int) {
-  from = @start_of(row.from) else fail unreadable(row.from, line)
-  to = @end_of(row.to) else fail unreadable(row.to, line)
+  from = timestamps.outage_start(row.from, @local) else fail unreadable(row.from, line)
+  to = timestamps.outage_end(row.to, @local) else fail unreadable(row.to, line)
   if to <= from {
     fail Rejection { line, message: "the outage doesn't end after it begins" }
   }
@@ -177,7 +115,7 @@ pub fn Records.add_outage(edit self, row: OutageRow, line: Int) {
 }
 
 pub fn Records.add_event(edit self, row: EventRow, line: Int) {
-  (moment, date) = @time_of(row.time) else fail Rejection {
+  (moment, date) = timestamps.moment_and_date(row.time, @local) else fail Rejection {
     line,
     message: "\"{row.time}\" isn't a date and time, such as 2026-03-02T14:05:00Z",
   }
@@ -321,31 +259,6 @@ fn Records.size_named(self, name: Str, line: Int) -> Size {
     line,
     message: "the size \"{name}\" isn't one of {@size_names.join(",")} (see --sizes)",
   }
-}
-
-fn Records.time_of(self, text: Str) -> (Moment, time.Date)? {
-  // A bare date would parse as midnight, which says nothing of the order within a day.
-  if not text.has(':') and not text.has('T') { return none }
-  moment = match (try zone.parse_iso8601(text)).moment_in(@local) {
-    :unique(only) => only
-    :ambiguous(first, _) => first
-    :skipped(_, later) => later
-  }
-
-  (moment, try days.date_at(moment, @local))
-}
-
-// An outage includes the whole of a bare date, at either end.
-fn Records.start_of(self, text: Str) -> Moment? {
-  if text.is_empty() { return long_ago }
-  if time.Date.parse(text) is some(date) { return @local.start_of_day(date) }
-  (try @time_of(text)).0
-}
-
-fn Records.end_of(self, text: Str) -> Moment? {
-  if text.is_empty() { return far_ahead }
-  if time.Date.parse(text) is some(date) { return days.end_of_day(date, @local) }
-  (try @time_of(text)).0
 }
 
 fn unreadable(text: Str, line: Int) -> Rejection {

@@ -4,7 +4,7 @@ import ./analysis
 import ./days { Day, are_consecutive }
 import ./facts
 import ./occupancy
-import ./records { Site }
+import ./site { Site }
 
 // A site that fills less often than this may just have doors that it never needs.
 const suspect_full_days = 7
