@@ -34,13 +34,13 @@ pub spec fn is_closed_throughout(site: Site, calendar: [Day]) -> Bool {
   days_of(site, calendar).is_empty() and any day in calendar { has_begun(site, day) }
 }
 
-// A site's week is seven days, less each weekday on which it's shut.
+// A site's week is seven days, less its closed weekdays.
 pub spec fn week_length(site: Site, calendar: [Day]) -> Int {
-  7 - days.all_weekdays.count(weekday => is_shut_on(site, weekday, calendar))
+  7 - days.all_weekdays.count(weekday => is_closed_weekday(site, weekday, calendar))
 }
 
 // Says that the site would have had days on this weekday, but is closed on them all.
-pub spec fn is_shut_on(site: Site, weekday: Weekday, calendar: [Day]) -> Bool {
+pub spec fn is_closed_weekday(site: Site, weekday: Weekday, calendar: [Day]) -> Bool {
   (any day in calendar { day.weekday == weekday and has_begun(site, day) })
     and every day in days_of(site, calendar) { day.weekday != weekday }
 }

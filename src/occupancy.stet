@@ -1,4 +1,8 @@
 // Finds when a site had no room for a parcel of a given size.
+//
+// A compartment's `outages` are its own, and `site_outages` put all of a site's compartments out at
+// once. The site's `closures` are the times when all are out, by any mix of the two. A day that its
+// closures cover is `closed`.
 import ./spans { Span, are_apart, are_in_turn, covers, far_ahead, intersect, long_ago, union }
 
 // A size is its position in the list of sizes, so 0 is the smallest.
@@ -6,7 +10,7 @@ pub type Compartment {
   pub readonly name: Text,
   pub readonly size: Size,
   pub readonly stays: List<Span>,
-  pub readonly outages: List<Span>,  // its own, and not those of the whole site
+  pub readonly outages: List<Span>,
 }
   // A compartment never holds two parcels.
   claim are_in_turn(@stays)
@@ -26,11 +30,11 @@ pub fn Compartment.new(
 // Says that it has no event in the whole log, since each event begins or ends a stay.
 pub fn Compartment.is_unused(self) -> Bool { @stays.is_empty() }
 
-// Returns the times when every compartment is out of service. `shut` has the whole site's outages.
-pub fn closures(compartments: [Compartment], shut: [Span]) -> List<Span> {
+// Returns the times when every compartment is out of service.
+pub fn find_closures(compartments: [Compartment], site_outages: [Span]) -> List<Span> {
   claim are_apart(result)
   claim every time: Moment {
-    covers(result, time) == are_all_out(compartments, shut, time)
+    covers(result, time) == are_all_out(compartments, site_outages, time)
   }
 
   var all_out: List<Span> = [Span { from: long_ago, to: far_ahead }]
@@ -44,11 +48,11 @@ pub fn closures(compartments: [Compartment], shut: [Span]) -> List<Span> {
     all_out = intersect(all_out, compartment.outages)
   }
 
-  union(all_out, shut)
+  union(all_out, site_outages)
 }
 
-pub spec fn are_all_out(compartments: [Compartment], shut: [Span], time: Moment) -> Bool {
-  covers(shut, time)
+pub spec fn are_all_out(compartments: [Compartment], site_outages: [Span], time: Moment) -> Bool {
+  covers(site_outages, time)
     or (long_ago <= time < far_ahead
       and every compartment in compartments { covers(compartment.outages, time) })
 }
@@ -57,11 +61,11 @@ pub spec fn are_all_out(compartments: [Compartment], shut: [Span], time: Moment)
 // of service. During the site's closures, they're all out.
 pub spec fn is_unavailable(
   compartments: [Compartment],
-  closed: [Span],
+  closures: [Span],
   size: Size,
   time: Moment,
 ) -> Bool {
-  covers(closed, time)
+  covers(closures, time)
     or (long_ago <= time < far_ahead and every compartment in compartments {
       compartment.size < size
         or covers(compartment.stays, time)
@@ -69,10 +73,10 @@ pub spec fn is_unavailable(
     })
 }
 
-pub fn unavailable_spans(compartments: [Compartment], closed: [Span], size: Size) -> List<Span> {
+pub fn unavailable_spans(compartments: [Compartment], closures: [Span], size: Size) -> List<Span> {
   claim are_apart(result)
   claim every time: Moment {
-    covers(result, time) == is_unavailable(compartments, closed, size, time)
+    covers(result, time) == is_unavailable(compartments, closures, size, time)
   }
 
   var no_room: List<Span> = [Span { from: long_ago, to: far_ahead }]
@@ -87,7 +91,7 @@ pub fn unavailable_spans(compartments: [Compartment], closed: [Span], size: Size
     if compartment.size >= size { no_room = compartment.without_room(no_room) }
   }
 
-  union(no_room, closed)
+  union(no_room, closures)
 }
 
 // Returns those of the times at which it's full or out of service.

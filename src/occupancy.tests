@@ -24,6 +24,6 @@ test "a compartment that's out of service has no room, with or without a parcel"
 
 test "a site's closures come from any mix of its own outages and its compartments'" {
   site = [Compartment("S1", 0, [], [span(1, 5)]), Compartment("M1", 1, [span(0, 3)], [span(3, 9)])]
-  expect closures(site, []) == [span(3, 5)]
-  expect closures(site, [span(5, 7)]) == [span(3, 7)]
+  expect find_closures(site, []) == [span(3, 5)]
+  expect find_closures(site, [span(5, 7)]) == [span(3, 7)]
 }

@@ -34,7 +34,7 @@ type SiteLog {
   deposits: List<List<Moment>>,
   first_event: Moment? = none,
   dates: Set<time.Date> = Set(),  // the local dates that have an event
-  outages: List<Span> = [],       // of the whole site
+  site_outages: List<Span> = [],  // from the rows that name it, but no compartment
 }
   claim none_is_before(@deposits, @first_event)
   claim every times in @deposits {
@@ -62,7 +62,7 @@ pub type Records {
   size_names: List<Text>,  // smallest first
   local: zone.Zone,
   sites: Map<Text, SiteLog> = Map(),
-  outages: List<Span> = [],  // of every site
+  network_outages: List<Span> = [],  // from the rows that name no site
 }
 
 pub fn Records.new(take size_names: List<Text>, take local: zone.Zone) -> Records {
@@ -98,14 +98,14 @@ pub fn Records.add_outage(edit self, row: OutageRow, line: Int) {
       fail Rejection { line, message: "compartment \"{row.compartment}\" needs a site" }
     }
 
-    @outages.push(outage)
+    @network_outages.push(outage)
     return
   }
 
   edit site = @sites.get(row.site)
     else fail Rejection { line, message: "site \"{row.site}\" isn't in the compartments file" }
   if row.compartment.is_empty() {
-    site.outages.push(outage)
+    site.site_outages.push(outage)
     return
   }
 
@@ -154,42 +154,44 @@ pub fn Records.event_dates(self) -> List<time.Date> {
 // Rebuilds each compartment's history. The sites come out in order of name.
 pub fn Records.into_sites(take self) -> List<Site> {
   var sites = List<Site>()
-  for name, edit log in @sites { sites.push(log.rebuild(name, @outages)) }
+  for name, edit log in @sites { sites.push(log.rebuild(name, @network_outages)) }
   sites.sort_by(site => site.name[..])
   sites
 }
 
-// `everywhere` has the outages of every site.
-fn SiteLog.rebuild(edit self, name: Str, everywhere: [Span]) -> Site {
+fn SiteLog.rebuild(edit self, name: Str, network_outages: [Span]) -> Site {
   // Any mix of rows can close a site, and nothing else does.
   claim if succeeds {
     every moment: Moment {
       covers(result.closures, moment)
-        == (covers(everywhere, moment)
-          or occupancy.are_all_out(result.compartments, old @outages, moment))
+        == (covers(network_outages, moment)
+          or occupancy.are_all_out(result.compartments, old @site_outages, moment))
     }
   }
 
-  shut = spans.union(@outages, everywhere)
+  // From here on, an outage of the network is one of each site's.
+  site_outages = spans.union(@site_outages, network_outages)
   spec logged = @compartments
   deposits = replace(edit @deposits, [])
   var compartments = List<Compartment>()
   for label, edit compartment in @compartments {
     invariant every other, log in logged {
       if not _rest.has(other) {
-        every event in log.deposits { not occupancy.are_all_out(compartments, shut, event.time) }
+        every event in log.deposits {
+          not occupancy.are_all_out(compartments, site_outages, event.time)
+        }
       }
     }
 
-    compartments.push(compartment.rebuild(name, label, shut))
+    compartments.push(compartment.rebuild(name, label, site_outages))
   }
 
-  Site(name, compartments, deposits, @first_event, @dates.keys(), shut)
+  Site(name, compartments, deposits, @first_event, @dates.keys(), site_outages)
 }
 
-// Uses up the events, to free their memory. `shut` has the outages of the whole site.
-fn CompartmentLog.rebuild(edit self, site: Str, label: Str, shut: [Span]) -> Compartment {
-  proved require are_apart(shut)
+// Uses up the events, to free their memory.
+fn CompartmentLog.rebuild(edit self, site: Str, label: Str, site_outages: [Span]) -> Compartment {
+  proved require are_apart(site_outages)
 
   // The compartment keeps its size, and none of its events is dropped.
   claim if succeeds {
@@ -216,7 +218,7 @@ fn CompartmentLog.rebuild(edit self, site: Str, label: Str, shut: [Span]) -> Com
 
   claim if succeeds {
     every event in old @deposits {
-      not covers(shut, event.time) and not covers(old @outages, event.time)
+      not covers(site_outages, event.time) and not covers(old @outages, event.time)
     }
   }
 
@@ -224,7 +226,7 @@ fn CompartmentLog.rebuild(edit self, site: Str, label: Str, shut: [Span]) -> Com
   deposits.sort_by(event => event.time)
   pickups.sort_by(event => event.time)
   outages = spans.merge(@outages)
-  if deposits.first_where(event => is_out(outages, shut, event.time)) is some(event) {
+  if deposits.first_where(event => is_out(outages, site_outages, event.time)) is some(event) {
     fail Rejection {
       line: event.line,
       message: "this deposit is into {describe(site, label)}, which is out of service",
@@ -247,11 +249,11 @@ fn CompartmentLog.rebuild(edit self, site: Str, label: Str, shut: [Span]) -> Com
   Compartment(label, @size, held, outages)
 }
 
-fn is_out(own: [Span], shut: [Span], moment: Moment) -> Bool {
-  proved require are_apart(own), are_apart(shut)
-  claim result == (covers(own, moment) or covers(shut, moment))
+fn is_out(outages: [Span], site_outages: [Span], moment: Moment) -> Bool {
+  proved require are_apart(outages), are_apart(site_outages)
+  claim result == (covers(outages, moment) or covers(site_outages, moment))
 
-  spans.find(own, moment) is not none or spans.find(shut, moment) is not none
+  spans.find(outages, moment) is not none or spans.find(site_outages, moment) is not none
 }
 
 fn Records.size_named(self, name: Str, line: Int) -> Size {

@@ -30,28 +30,30 @@ pub spec fn none_is_before(deposits: [List<Moment>], first_event: Moment?) -> Bo
   }
 }
 
-// `shut` has the outages of the whole site.
 pub fn Site.new(
   take name: Text,
   take compartments: List<Compartment>,
   take deposits: List<List<Moment>>,
   first_event: Moment?,
   event_dates: [time.Date],
-  shut: [Span] = [],
+  site_outages: [Span] = [],
 ) -> Site {
   proved require none_is_before(deposits, first_event)
   proved require every times in deposits {
-    every moment in times { not occupancy.are_all_out(compartments, shut, moment) }
+    every moment in times {
+      not occupancy.are_all_out(compartments, site_outages, moment)
+    }
   }
 
   claim result.deposits.size == (old deposits).size
     and every size, times in old deposits { is_permutation(result.deposits[size], times) }
   claim every moment: Moment {
-    covers(result.closures, moment) == occupancy.are_all_out(result.compartments, shut, moment)
+    covers(result.closures, moment)
+      == occupancy.are_all_out(result.compartments, site_outages, moment)
   }
 
   for edit times in deposits { times.sort() }
-  closures = occupancy.closures(compartments, shut)
+  closures = occupancy.find_closures(compartments, site_outages)
   Site { name, compartments, closures, deposits, first_event, event_dates: event_dates.sorted() }
 }
 
