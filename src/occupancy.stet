@@ -73,41 +73,6 @@ pub spec fn is_unavailable(
     })
 }
 
-pub fn unavailable_spans(compartments: [Compartment], closures: [Span], size: Size) -> List<Span> {
-  claim are_apart(result)
-  claim every time: Moment {
-    covers(result, time) == is_unavailable(compartments, closures, size, time)
-  }
-
-  var no_room: List<Span> = [Span { from: long_ago, to: far_ahead }]
-  for at, compartment in compartments {
-    invariant every time: Moment {
-      covers(no_room, time)
-        == (long_ago <= time < far_ahead and every done in compartments[..at] {
-          done.size < size or covers(done.stays, time) or covers(done.outages, time)
-        })
-    }
-
-    if compartment.size >= size { no_room = compartment.without_room(no_room) }
-  }
-
-  union(no_room, closures)
-}
-
-// Returns those of the times at which it's full or out of service.
-fn Compartment.without_room(self, times: [Span]) -> List<Span> {
-  proved require are_in_turn(times)
-  claim are_in_turn(result)
-  claim every time: Moment {
-    covers(result, time)
-      == (covers(times, time) and (covers(@stays, time) or covers(@outages, time)))
-  }
-
-  // Most compartments have no outage, and merging would copy and sort their stays.
-  if @outages.is_empty() { return intersect(times, @stays) }
-  intersect(times, union(@stays, @outages))
-}
-
 // Says that parcels alone made the size unavailable, whatever was out of service.
 pub spec fn is_filled(compartments: [Compartment], size: Size, time: Moment) -> Bool {
   long_ago <= time < far_ahead and every compartment in compartments {
@@ -115,15 +80,65 @@ pub spec fn is_filled(compartments: [Compartment], size: Size, time: Moment) -> 
   }
 }
 
+pub fn unavailable_spans(compartments: [Compartment], closures: [Span], size: Size) -> List<Span> {
+  claim are_apart(result)
+  claim every time: Moment {
+    covers(result, time) == is_unavailable(compartments, closures, size, time)
+  }
+
+  union(spans_without_room(compartments, size, counts_outages: true), closures)
+}
+
 pub fn filled_spans(compartments: [Compartment], size: Size) -> List<Span> {
   claim are_in_turn(result)
   claim every span in result { span.from < span.to }
   claim every time: Moment { covers(result, time) == is_filled(compartments, size, time) }
 
-  var full: List<Span> = [Span { from: long_ago, to: far_ahead }]
-  for compartment in compartments {
-    if compartment.size >= size { full = intersect(full, compartment.stays) }
+  spans_without_room(compartments, size, counts_outages: false)
+}
+
+// Returns the times when each compartment that fits the size is full or, if outages count, out of
+// service.
+fn spans_without_room(compartments: [Compartment], size: Size, counts_outages: Bool) -> List<Span> {
+  claim are_in_turn(result)
+  claim every span in result { span.from < span.to }
+  claim every time: Moment {
+    covers(result, time)
+      == if counts_outages {
+        is_unavailable(compartments, [], size, time)
+      } else {
+        is_filled(compartments, size, time)
+      }
   }
 
-  full
+  var no_room: List<Span> = [Span { from: long_ago, to: far_ahead }]
+  for at, compartment in compartments {
+    invariant every time: Moment {
+      covers(no_room, time)
+        == (long_ago <= time < far_ahead and every done in compartments[..at] {
+          done.size < size
+            or covers(done.stays, time)
+            or (counts_outages and covers(done.outages, time))
+        })
+    }
+
+    if compartment.size >= size { no_room = compartment.without_room(no_room, counts_outages) }
+  }
+
+  no_room
+}
+
+// Returns those of the times at which it's full or, if outages count, out of service.
+fn Compartment.without_room(self, times: [Span], counts_outages: Bool) -> List<Span> {
+  proved require are_in_turn(times)
+  claim are_in_turn(result), every span in result { span.from < span.to }
+  claim every time: Moment {
+    covers(result, time)
+      == (covers(times, time)
+        and (covers(@stays, time) or (counts_outages and covers(@outages, time))))
+  }
+
+  // Most compartments have no outage, and merging would copy and sort their stays.
+  if not counts_outages or @outages.is_empty() { return intersect(times, @stays) }
+  intersect(times, union(@stays, @outages))
 }
