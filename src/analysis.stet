@@ -1,12 +1,12 @@
 // Fits each size from all the sites' days, and then makes each site's estimates.
-import time
-import ./days { Day, Observation, Weekday, are_consecutive, is_during }
+import ./days { Day, Weekday, are_consecutive, is_during }
 import ./estimate { DailyLimit, Estimate }
 import ./evidence { Week }
 import ./facts
 import ./model { Rates }
-import ./occupancy
 import ./site { Site }
+import ./site_days
+import ./size_days { observe }
 
 pub data SizeEstimate { size: Size, estimate: Estimate, always_filled: Bool, outage_days: Size }
 
@@ -86,7 +86,7 @@ fn week_of(site: Site, size: Size, calendar: [Day]) -> Week {
     }
   }
 
-  if not has_size(site, size) { return Week.of([]) }
+  if not site.has_size(size) { return Week.of([]) }
   observed = observe(site, size, calendar)
   proof if facts.always_filled(site, size, calendar) {
     facts.room_was_no_use(observed, site, size, calendar)
@@ -103,35 +103,24 @@ fn estimate_site(site: Site, rates: [Rates], calendar: [Day], limit: DailyLimit?
 
   claim result.is_true_of(site, calendar)
 
-  served = days_in_service(site, calendar)
+  served = site_days.days_in_service(site, calendar)
   deliveries = days.delivery_weekdays(served, site.deposits)
   var sizes = List<SizeEstimate>()
   for size in 0..site.deposits.size {
     invariant every part in sizes { part.size < size and part.is_true_of(site, calendar) }
 
-    if has_size(site, size) {
+    if site.has_size(size) {
       sizes.push(estimate_size(site, size, rates[size], deliveries, calendar, limit))
     }
   }
 
-  is_closed = served.is_empty() and not days_since_opening(site, calendar).is_empty()
   SiteEstimate {
     name: site.name,
     days: served.size,
-    week_length: week_length(site, served, calendar),
-    is_closed,
+    week_length: site_days.week_length(site, served, calendar),
+    is_closed: site_days.is_closed_throughout(site, served, calendar),
     sizes,
   }
-}
-
-fn week_length(site: Site, served: [Day], calendar: [Day]) -> Size {
-  proved require are_consecutive(calendar), served == facts.days_of(site, calendar)
-  claim result == facts.week_length(site, calendar)
-
-  begun = days_since_opening(site, calendar)
-  7 - days.all_weekdays.count(weekday => {
-    begun.any(day => day.weekday == weekday) and not served.any(day => day.weekday == weekday)
-  })
 }
 
 fn estimate_size(
@@ -183,87 +172,6 @@ fn estimate_size(
     size,
     estimate: found,
     always_filled,
-    outage_days: outage_days(site, size, calendar),
+    outage_days: size_days.outage_days(site, size, calendar),
   }
-}
-
-fn outage_days(site: Site, size: Size, calendar: [Day]) -> Size {
-  proved require are_consecutive(calendar)
-  claim result == facts.days_of(site, calendar).count(day => facts.is_outage_day(site, size, day))
-
-  if not site.has_outages() { return 0 }
-  unavailable = occupancy.unavailable_spans(site.compartments, site.closures, size)
-  filled = occupancy.filled_spans(site.compartments, size)
-  days_in_service(site, calendar).count(day => {
-    days.overlaps(unavailable, day.span) and not days.overlaps(filled, day.span)
-  })
-}
-
-pub fn full_days(site: Site, size: Size, calendar: [Day]) -> Size {
-  proved require are_consecutive(calendar)
-  claim result == facts.days_of(site, calendar).count(day => facts.was_full(site, size, day))
-
-  observe(site, size, calendar).count(day => day.is_full)
-}
-
-// Returns the dates on which all of these sites are closed, even before their first events.
-pub fn closed_dates(sites: [Site], calendar: [Day]) -> Set<time.Date> {
-  claim every date: time.Date {
-    result.has(date) == any day in calendar {
-      day.date == date and every site in sites { facts.is_closed(site, day) }
-    }
-  }
-
-  Set.of(calendar.filter(day => sites.all(site => site.is_closed_on(day))).map(day => day.date))
-}
-
-// Says whether the report has a row for this size at this site.
-pub fn has_size(site: Site, size: Size) -> Bool {
-  site.compartments.any(compartment => compartment.size == size) or site.deposits[size].size > 0
-}
-
-// Counting the days before a new site opened, or those when it was closed, would make its demand
-// look low.
-fn days_in_service(site: Site, calendar: [Day]) -> List<Day> {
-  proved require are_consecutive(calendar)
-  claim result == facts.days_of(site, calendar)
-  claim days.never_overlap(result)
-
-  // Leaving those days out loses no deposit.
-  claim every times in site.deposits {
-    every moment in times {
-      days.is_on_any(result, moment) == is_during(calendar, moment)
-    }
-  }
-
-  begun = days_since_opening(site, calendar)
-  proof days.days_leave_no_gap(begun)
-  proof facts.days_are_those_not_closed(site, calendar)
-  served = begun.filter(day => not site.is_closed_on(day))
-  prove served == begun.filter(day => not facts.is_closed(site, day))
-  served
-}
-
-fn days_since_opening(site: Site, calendar: [Day]) -> [Day] {
-  proved require are_consecutive(calendar)
-  claim result == calendar.filter(day => facts.has_begun(site, day))
-  claim are_consecutive(result)
-
-  // Leaving the earlier days out loses no deposit.
-  claim every times in site.deposits {
-    every moment in times { is_during(result, moment) == is_during(calendar, moment) }
-  }
-
-  opened = site.first_event else return calendar[..0]
-  calendar[calendar.partition_point(day => day.span.to <= opened)..]
-}
-
-fn observe(site: Site, size: Size, calendar: [Day]) -> List<Observation> {
-  proved require are_consecutive(calendar)
-  claim size < site.deposits.size and facts.are_observations(result, site, size, calendar)
-  claim result.sum(day => day.deposits)
-    == site.deposits[size].count(moment => is_during(calendar, moment))
-
-  unavailable = occupancy.unavailable_spans(site.compartments, site.closures, size)
-  days.observe(days_in_service(site, calendar), site.deposits[size], unavailable)
 }

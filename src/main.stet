@@ -8,7 +8,6 @@ import system
 import time
 import tzdata
 import unicode
-import ./analysis
 import ./days { Day }
 import ./estimate { DailyLimit }
 import ./period { Period, Silence }
@@ -16,6 +15,7 @@ import ./ranking
 import ./records { CompartmentRow, EventRow, OutageRow, Records, Rejection }
 import ./report
 import ./site { Site }
+import ./site_days
 import ./unused
 
 // Estimates the parcels that full lockers turned away, and ranks sites for extra doors.
@@ -197,10 +197,10 @@ fn run(options: Options) {
   chosen = choose_period(options, dates)
 
   calendar = days.calendar(chosen.first, chosen.last, local)
-  all_closed = analysis.closed_dates(sites, calendar)
+  all_closed = site_days.dates_all_closed(sites, calendar)
   for silence in chosen.suspect_silences(dates, all_closed) { warn(describe(silence)) }
-  for index, site in sites {
-    warn_of_silences(site, analysis.closed_dates(sites[index..index + 1], calendar), chosen, dates)
+  for site in sites {
+    warn_of_silences(site, site_days.closed_dates(site, calendar), chosen, dates)
     warn_of_unused(site, calendar)
   }
 

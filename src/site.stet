@@ -57,6 +57,11 @@ pub fn Site.new(
   Site { name, compartments, closures, deposits, first_event, event_dates: event_dates.sorted() }
 }
 
+// Says whether the report has a row for this size.
+pub fn Site.has_size(self, size: Size) -> Bool {
+  @compartments.any(compartment => compartment.size == size) or @deposits[size].size > 0
+}
+
 pub fn Site.is_closed_on(self, day: Day) -> Bool { spans.covers_all(@closures, day.span) }
 
 pub fn Site.has_outages(self) -> Bool {

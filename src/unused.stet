@@ -1,10 +1,10 @@
 // Finds compartments that may be out of service. One of those counts as empty, and so hides every
 // full day of the sizes that fit it.
-import ./analysis
 import ./days { Day, are_consecutive }
 import ./facts
 import ./occupancy
 import ./site { Site }
+import ./size_days
 
 // A site that fills less often than this may just have doors that it never needs.
 const suspect_full_days = 7
@@ -56,16 +56,16 @@ fn would_fill_without_unused(site: Site, calendar: [Day]) -> Bool {
   spec served = facts.days_of(site, calendar)
   prove facts.days_of(reduced, calendar) == served
   for size in 0..site.deposits.size {
-    prove analysis.has_size(reduced, size) == keeps_row(site, size)
+    prove reduced.has_size(size) == keeps_row(site, size)
     prove every day in served {
       facts.was_full(reduced, size, day) == would_be_full(site, size, day)
     }
 
     prove served.count(day => facts.was_full(reduced, size, day))
       == served.count(day => would_be_full(site, size, day))
-    if analysis.has_size(reduced, size)
-        and analysis.full_days(site, size, calendar) == 0
-        and analysis.full_days(reduced, size, calendar) >= suspect_full_days {
+    if reduced.has_size(size)
+        and size_days.full_days(site, size, calendar) == 0
+        and size_days.full_days(reduced, size, calendar) >= suspect_full_days {
       return true
     }
   }
