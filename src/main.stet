@@ -10,10 +10,11 @@ import tzdata
 import unicode
 import ./days { Day }
 import ./estimate { DailyLimit }
-import ./period { Period, Silence }
+import ./period { Period }
 import ./ranking
 import ./records { CompartmentRow, EventRow, OutageRow, Records, Rejection }
 import ./report
+import ./silences { Silence }
 import ./site { Site }
 import ./site_days
 import ./unused
@@ -146,7 +147,7 @@ fn describe(silence: Silence) -> Text {
   match silence {
     :between(gap) => "no site has an event between {gap.first} and {gap.last}, "
       + "and those days count (see --from and --to)"
-    :after_log(end) =>
+    :after_last_event(end) =>
       "the log's last event is on {end}, and the period's days after it count (see --to)"
   }
 }
@@ -154,10 +155,10 @@ fn describe(silence: Silence) -> Text {
 fn warn_of_silences(site: Site, closed: Set<time.Date>, chosen: Period, dates: [time.Date]) {
   proved require period.are_in_order(dates)
 
-  for silence in chosen.silences(site.event_dates, dates, closed) {
+  for silence in silences.of_site(chosen, site.event_dates, dates, closed) {
     when = match silence {
       :between(gap) => "between {gap.first} and {gap.last}"
-      :after_log(end) => "after {end}"
+      :after_last_event(end) => "after {end}"
     }
 
     warn("site {site.name} has no event {when}, and those days count")
@@ -198,7 +199,7 @@ fn run(options: Options) {
 
   calendar = days.calendar(chosen.first, chosen.last, local)
   all_closed = site_days.dates_all_closed(sites, calendar)
-  for silence in chosen.suspect_silences(dates, all_closed) { warn(describe(silence)) }
+  for silence in silences.of_whole_log(chosen, dates, all_closed) { warn(describe(silence)) }
   for site in sites {
     warn_of_silences(site, site_days.closed_dates(site, calendar), chosen, dates)
     warn_of_unused(site, calendar)
