@@ -8,16 +8,13 @@ import system
 import time
 import tzdata
 import unicode
-import ./days { Day }
+import ./days
 import ./estimate { DailyLimit }
 import ./period { Period }
 import ./ranking
 import ./records { CompartmentRow, EventRow, OutageRow, Records, Rejection }
 import ./report
-import ./silences { Silence }
-import ./site { Site }
-import ./site_days
-import ./unused
+import ./warnings
 
 // Estimates the parcels that full lockers turned away, and ranks sites for extra doors.
 data Options {
@@ -143,37 +140,6 @@ fn choose_period(options: Options, dates: [time.Date]) -> Period {
   chosen
 }
 
-fn describe(silence: Silence) -> Text {
-  match silence {
-    :between(gap) => "no site has an event between {gap.first} and {gap.last}, "
-      + "and those days count (see --from and --to)"
-    :after_last_event(end) =>
-      "the log's last event is on {end}, and the period's days after it count (see --to)"
-  }
-}
-
-fn warn_of_silences(site: Site, closed: Set<time.Date>, chosen: Period, dates: [time.Date]) {
-  proved require period.are_in_order(dates)
-
-  for silence in silences.of_site(chosen, site.event_dates, dates, closed) {
-    when = match silence {
-      :between(gap) => "between {gap.first} and {gap.last}"
-      :after_last_event(end) => "after {end}"
-    }
-
-    warn("site {site.name} has no event {when}, and those days count")
-  }
-}
-
-fn warn_of_unused(site: Site, calendar: [Day]) {
-  proved require days.are_consecutive(calendar)
-
-  names = unused.suspects(site, calendar)
-  if not names.is_empty() {
-    warn("site {site.name} has compartments that may be out of service: {names.join(", ")}")
-  }
-}
-
 // Prints one line on standard error, with any control characters escaped.
 fn warn(message: Str) {
   Log.line("locker-demand: warning: {system.unquoted_line(message)}")
@@ -198,12 +164,7 @@ fn run(options: Options) {
   chosen = choose_period(options, dates)
 
   calendar = days.calendar(chosen.first, chosen.last, local)
-  all_closed = site_days.dates_all_closed(sites, calendar)
-  for silence in silences.of_whole_log(chosen, dates, all_closed) { warn(describe(silence)) }
-  for site in sites {
-    warn_of_silences(site, site_days.closed_dates(site, calendar), chosen, dates)
-    warn_of_unused(site, calendar)
-  }
+  for warning in warnings.find(sites, dates, chosen, calendar) { warn(warning) }
 
   ranked = ranking.rank_sites(sites, size_names.size, calendar, limit)
   has_outages = options.outages is not none
