@@ -1,8 +1,7 @@
 // locker-demand COMPARTMENTS EVENTS
 //
-// This is the only module that touches files. README.md describes them.
+// Runs the steps in order, prints what they find, and chooses the exit code.
 import cli
-import csv
 import io
 import system
 import time
@@ -10,9 +9,10 @@ import tzdata
 import unicode
 import ./days
 import ./estimate { DailyLimit }
+import ./failure { Failure }
+import ./input
 import ./period { Period }
 import ./ranking
-import ./records { CompartmentRow, EventRow, OutageRow, Records, Rejection }
 import ./report
 import ./warnings
 
@@ -40,9 +40,6 @@ Options is cli.Cli {
   daily_limit as "--daily-limit N"
 }
 
-// Each of these holds the message for the user.
-type Failure = rejected(Text) | cannot_start(Text) | write_failed(Text)
-
 // `cli.read` keeps just the last value of an option, and its help says that a List can be repeated.
 // So this counts the uses itself. After `--`, every argument is an operand.
 fn refuse_second_outages() {
@@ -69,64 +66,9 @@ fn parse_limit(option: Text?) -> DailyLimit? {
   fail Failure.cannot_start("--daily-limit needs a whole number, 1 or more")
 }
 
-const blank = ascii_set(" \t")  // what `trim_cells` removes
-
-// Passes each row of a CSV file to `add`, with its line number, and returns the header's names.
-fn read_rows<T: csv.Csv + Owned>(file: cli.File, add: fn(T, Int) fails Rejection) -> List<Text> {
-  var rows = csv.named_line_reader(',')
-  {
-    io.reader(file.path()).each_line(line => handle_row<T>(rows.add_line(line), rows, add))
-    handle_row<T>(rows.end(), rows, add)
-  } catch e {
-    fail match e {
-      io.Error(reason) => Failure.cannot_start("{reason}")
-      Rejection(rejection) => rejected(file, rejection)
-    }
-  }
-
-  rows.names.map(name => copy name.trim_chars(blank))
-}
-
-// A missing column only shows when a row is read, and this is the one file that needn't have any.
-fn read_outages(file: cli.File, edit read: Records) {
-  header = read_rows<OutageRow>(file, (row, line) => read.add_outage(row, line))
-  if not csv.column_names<OutageRow>().all(name => header.has(name)) {
-    fail Failure.rejected(
-      "{file.text()}: there's no header with the columns site, compartment, from and to"
-    )
-  }
-}
-
-fn handle_row<T: csv.Csv + Owned>(
-  outcome: csv.LineResult,
-  rows: csv.LineReader,
-  add: fn(T, Int) fails Rejection,
-) {
-  match outcome {
-    :need_input => {}
-    :invalid(kind) => fail Rejection { line: rows.error_line(), message: "{kind.message()}" }
-    :row => {
-      options = csv.RecordOptions { allow_missing: ["parcel_size"], trim_cells: true }
-      row = rows.decode<T>(options) catch e {
-        fail Rejection { line: rows.line, message: "column {e.column}: {e.message}" }
-      }
-
-      add(row, rows.line)
-    }
-  }
-}
-
-fn rejected(file: cli.File, rejection: Rejection) -> Failure {
-  :rejected("{file.text()}: line {rejection.line}: {rejection.message}")
-}
-
 fn choose_period(options: Options, dates: [time.Date]) -> Period {
   proved require period.are_in_order(dates)
   claim if succeeds { not result.is_too_long() }
-
-  if dates.is_empty() {
-    fail Failure.rejected("{options.events.text()}: there are no events")
-  }
 
   chosen = Period.choose(dates, options.from, options.to)
     else fail Failure.cannot_start("--from and --to leave no days to analyze")
@@ -152,15 +94,13 @@ fn run(options: Options) {
   local = tzdata.load(options.zone)
     else fail Failure.cannot_start("--zone: \"{options.zone}\" isn't a time zone")
 
-  var read = Records(size_names, local)
-  _ = read_rows<CompartmentRow>(
-    options.compartments,
-    (row, line) => read.add_compartment(row, line),
-  )
-  if options.outages is some(file) { read_outages(file, edit read) }
-  _ = read_rows<EventRow>(options.events, (row, line) => read.add_event(row, line))
-  dates = read.event_dates()
-  sites = read.into_sites() catch rejection { fail rejected(options.events, rejection) }
+  files = input.Files {
+    compartments: options.compartments,
+    events: options.events,
+    outages: options.outages,
+  }
+
+  (sites, dates) = input.read(files, size_names, local)
   chosen = choose_period(options, dates)
 
   calendar = days.calendar(chosen.first, chosen.last, local)
