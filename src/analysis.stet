@@ -1,6 +1,6 @@
 // Fits each size from all the sites' days, and then makes each site's estimates.
 import ./days { Day, Weekday, are_consecutive, is_during }
-import ./estimate { DailyLimit, Estimate }
+import ./estimate { DailyLimit, Estimate, Total }
 import ./evidence { Week }
 import ./facts
 import ./model { Rates }
@@ -18,7 +18,7 @@ pub data SiteEstimate {
   sizes: List<SizeEstimate>,  // smallest first
 } where sizes.size > 0
 
-pub fn SiteEstimate.total(self) -> Estimate { estimate.total(@sizes.map(size => size.estimate)) }
+pub fn SiteEstimate.total(self) -> Total { estimate.total(@sizes.map(size => size.estimate)) }
 
 // Says that the counts and the marks are those of the site's own history.
 pub spec fn SiteEstimate.is_true_of(self, site: Site, calendar: [Day]) -> Bool {

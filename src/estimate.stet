@@ -3,6 +3,12 @@ import ./days { Observation }
 import ./model { Rates }
 import ./poisson
 
+// The log can't settle a day's loss of more than this many times the busiest day's deposits.
+const max_loss_factor = 5.0
+
+// The fit is only good to about nine digits, so a loss of just five times may come out above it.
+const fit_allowance = 1.00000001
+
 pub type Hundredths = Decimal(2)
 
 // A number of parcels that's an average, and so needn't be whole.
@@ -99,17 +105,14 @@ pub fn estimate(days: [Observation], rates: Rates, limit: DailyLimit?) -> Estima
   Estimate { full_days, seen, lost: rounded(excess), is_lower_bound }
 }
 
-// Returns none if the day has no estimate. The log can't settle a loss of more than five times
-// `peak`, which is the size's deposits on the site's busiest day.
+// Returns none if the day has no estimate. `peak` is the size's deposits on its busiest day.
 fn full_day_loss(day: Observation, rates: Rates, peak: Size) -> F64? {
   claim (result is none) == has_no_estimate(day, rates, peak)
   claim if result is some(loss) { not (loss > 5.0 * F64(peak)) }
 
   loss = poisson.tail(try rates[day.weekday], day.deposits).excess
-  most = 5.0 * F64(peak)
-
-  // The fit is only good to about nine digits, so a loss of just five times may come out above it.
-  if loss > most * 1.00000001 { none } else { min(loss, most) }
+  most = max_loss_factor * F64(peak)
+  if loss > most * fit_allowance { none } else { min(loss, most) }
 }
 
 // Cuts one day's loss so that its demand is within the limit. Deposits beyond the limit did come,
@@ -140,16 +143,15 @@ fn rounded(excess: F64) -> Parcels {
   Hundredths.from_float(excess, :half_even) else panic("the excess is finite")
 }
 
-// Adds up a site's sizes. It counts as full on the days when every size filled, and those are the
-// full days of its smallest.
-pub fn total(sizes: [Estimate]) -> Estimate {
-  require sizes.size > 0
+// The sum of a site's sizes.
+pub data Total { seen: Size, lost: Parcels, is_lower_bound: Bool }
+
+pub fn total(sizes: [Estimate]) -> Total {
   claim result.seen == sizes.sum(size => size.seen)
   claim result.lost == sizes.sum(size => size.lost)
   claim result.is_lower_bound == sizes.any(size => size.is_lower_bound)
 
-  Estimate {
-    full_days: sizes[0].full_days,
+  Total {
     seen: sizes.sum(size => size.seen),
     lost: sizes.sum(size => size.lost),
     is_lower_bound: sizes.any(size => size.is_lower_bound),

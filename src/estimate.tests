@@ -45,8 +45,7 @@ test "a full day without a rate loses nothing under a limit, and is still a lowe
 test "a total is a lower bound if any part of it is" {
   small = Estimate { full_days: 1, seen: 5, lost: 1.25, is_lower_bound: false }
   large = Estimate { full_days: 3, seen: 2, lost: 0.5, is_lower_bound: true }
-  expect total([small, large])
-    == Estimate { full_days: 1, seen: 7, lost: 1.75, is_lower_bound: true }
+  expect total([small, large]) == Total { seen: 7, lost: 1.75, is_lower_bound: true }
 }
 
 // A day that was full before any parcel came loses its whole rate.

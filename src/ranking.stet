@@ -1,14 +1,14 @@
 // Orders the sites by how much they need another column of doors.
 import ./analysis { SiteEstimate }
 import ./days { Day, are_consecutive }
-import ./estimate { DailyLimit, Estimate, Parcels }
+import ./estimate { DailyLimit, Parcels, Total }
 import ./facts
 import ./site { Site }
 
 // The weekly figures compare sites that were in service for different times.
 pub type Standing {
   pub readonly site: SiteEstimate,
-  pub readonly total: Estimate,
+  pub readonly total: Total,
   pub readonly always_filled: Bool,
   pub readonly is_too_full: Bool,  // too full to estimate
   pub readonly lost_per_week: Parcels,

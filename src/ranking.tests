@@ -1,4 +1,5 @@
 import ./analysis { SizeEstimate }
+import ./estimate { Estimate }
 
 // Each size is its full days and its loss.
 fn site(name: Str, days: Size, seen: Size, sizes: [(Size, Parcels)]) -> Standing {

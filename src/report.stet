@@ -1,7 +1,7 @@
 // Lays out the ranked sites.
 import csv
 import unicode
-import ./estimate { Estimate, Parcels }
+import ./estimate { Parcels }
 import ./ranking { Standing }
 
 const lower_bound_note = """
@@ -26,8 +26,8 @@ fn ranking_table(ranked: [Standing], size_names: [Text]) -> Text {
       standing.site.name,
       "{standing.site.days}",
       "{standing.total.seen}",
-      figure(standing.total.lost, standing.total),
-      figure(standing.lost_per_week, standing.total),
+      figure(standing.total.lost, standing.total.is_lower_bound),
+      figure(standing.lost_per_week, standing.total.is_lower_bound),
       advice(standing, size_names),
     ])
   }
@@ -54,8 +54,8 @@ fn size_table(ranked: [Standing], size_names: [Text], has_outages: Bool) -> Text
         size_names[part.size],
         "{part.estimate.full_days}/{standing.site.days}",
         "{part.estimate.seen}",
-        figure(part.estimate.lost, part.estimate),
-        figure(part.estimate.demand(), part.estimate),
+        figure(part.estimate.lost, part.estimate.is_lower_bound),
+        figure(part.estimate.demand(), part.estimate.is_lower_bound),
       ]
 
       if has_outages { row.push("{part.outage_days}") }
@@ -66,8 +66,8 @@ fn size_table(ranked: [Standing], size_names: [Text], has_outages: Bool) -> Text
   unicode.format_table(rows, [:left, :left, :right, :right, :right, :right, :right])
 }
 
-fn figure(parcels: Parcels, source: Estimate) -> Text {
-  if source.is_lower_bound { ">= {parcels}" } else { "{parcels}" }
+fn figure(parcels: Parcels, is_lower_bound: Bool) -> Text {
+  if is_lower_bound { ">= {parcels}" } else { "{parcels}" }
 }
 
 // Has one row for each site and size, in the order of the ranking.
