@@ -72,6 +72,8 @@ pub fn analyze(
 // Returns each site's rates for one size.
 fn fit_size(sites: [Site], size: Size, calendar: [Day]) -> List<Rates> {
   proved require are_consecutive(calendar)
+
+  // Other sites never put a ceiling on the demand for a size that always filled.
   claim result.size == sites.size
     and every i, site in sites { facts.admit_no_ceiling(result[i], site, size, calendar) }
 
@@ -99,8 +101,6 @@ fn week_of(site: Site, size: Size, calendar: [Day]) -> Week {
 fn estimate_site(site: Site, rates: [Rates], calendar: [Day], limit: DailyLimit?) -> SiteEstimate {
   proved require are_consecutive(calendar)
   proved require rates.size == site.deposits.size
-    and every size in 0..rates.size { facts.admit_no_ceiling(rates[size], site, size, calendar) }
-
   claim result.is_true_of(site, calendar)
 
   served = site_days.days_in_service(site, calendar)
@@ -132,7 +132,7 @@ fn estimate_size(
   limit: DailyLimit?,
 ) -> SizeEstimate {
   proved require are_consecutive(calendar)
-  proved require facts.has_size(site, size), facts.admit_no_ceiling(rates, site, size, calendar)
+  proved require facts.has_size(site, size)
   proved require every weekday: Weekday {
     deliveries.has(weekday) == facts.delivers_on(site, weekday, calendar)
   }
@@ -146,32 +146,10 @@ fn estimate_size(
       or estimate.leaves_out_a_day(observe(site, size, calendar), rates))
 
   observed = observe(site, size, calendar)
-
-  // A size that always filled has no rate above 0, so nothing is counted as lost.
-  proof if facts.always_filled(site, size, calendar) {
-    facts.room_was_no_use(observed, site, size, calendar)
-    prove estimate.say_nothing_of(rates, observed)
-  }
-
-  always_filled = days.always_filled(observed, deliveries)
-  prove always_filled == facts.always_filled(site, size, calendar)
-  var found = estimate.estimate(observed, rates, limit)
-  spec served = facts.days_of(site, calendar)
-  prove observed.size == served.size
-  prove found.full_days == served.count(day => facts.was_full(site, size, day))
-  prove if found.full_days == 0 {
-    found.lost == 0 and found.is_lower_bound == served.is_empty()
-  }
-
-  prove if found.full_days == served.size { found.is_lower_bound }
-  prove if always_filled { found.full_days > 0 }
-
-  // The fit takes room on a weekday without deliveries for a sign that nobody wants this size.
-  if always_filled { found.is_lower_bound = true }
   SizeEstimate {
     size,
-    estimate: found,
-    always_filled,
+    estimate: estimate.estimate(observed, deliveries, rates, limit),
+    always_filled: days.always_filled(observed, deliveries),
     outage_days: size_days.outage_days(site, size, calendar),
   }
 }

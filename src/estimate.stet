@@ -1,5 +1,5 @@
 // Turns one size's days and fitted rates into the parcels that a site lost.
-import ./days { Observation }
+import ./days { Observation, Weekday, always_filled }
 import ./model { Rates }
 import ./poisson
 
@@ -60,10 +60,20 @@ pub spec fn leaves_out_a_day(days: [Observation], rates: Rates) -> Bool {
   any day in days { day.is_full and has_no_estimate(day, rates, busiest(days)) }
 }
 
-pub fn estimate(days: [Observation], rates: Rates, limit: DailyLimit?) -> Estimate {
+// `deliveries` has the site's delivery weekdays.
+pub fn estimate(
+  days: [Observation],
+  deliveries: [Weekday],
+  rates: Rates,
+  limit: DailyLimit?,
+) -> Estimate {
   claim result.seen == days.sum(day => day.deposits)
   claim result.full_days == days.count(day => day.is_full)
-  claim result.is_lower_bound == (days.all(day => day.is_full) or leaves_out_a_day(days, rates))
+  claim result.is_lower_bound
+    == (days.is_empty()
+      or (days.any(day => day.is_full) and always_filled(days, deliveries))
+      or leaves_out_a_day(days, rates))
+  claim if days.any(day => day.is_full) and always_filled(days, deliveries) { result.lost == 0 }
   claim if days.all(day => day.is_full) { result.is_lower_bound and result.lost == 0 }
   claim if days.size > 0 and not days.any(day => day.is_full) {
     result.lost == 0 and not result.is_lower_bound
@@ -79,12 +89,14 @@ pub fn estimate(days: [Observation], rates: Rates, limit: DailyLimit?) -> Estima
 
   seen = days.sum(day => day.deposits)
   full_days = days.count(day => day.is_full)
-  if full_days == days.size {
-    return Estimate { full_days, seen, lost: 0, is_lower_bound: true }
+  if full_days == 0 {
+    return Estimate { full_days, seen, lost: 0, is_lower_bound: days.is_empty() }
   }
 
-  if full_days == 0 {
-    return Estimate { full_days, seen, lost: 0, is_lower_bound: false }
+  // The fit takes room on a weekday without deliveries for a sign that nobody wants this size, so
+  // it could pass off a loss of 0 as an estimate.
+  if always_filled(days, deliveries) {
+    return Estimate { full_days, seen, lost: 0, is_lower_bound: true }
   }
 
   peak = busiest(days)
