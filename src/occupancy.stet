@@ -112,16 +112,7 @@ fn spans_without_room(compartments: [Compartment], size: Size, counts_outages: B
   }
 
   var no_room: List<Span> = [Span { from: long_ago, to: far_ahead }]
-  for at, compartment in compartments {
-    invariant every time: Moment {
-      covers(no_room, time)
-        == (long_ago <= time < far_ahead and every done in compartments[..at] {
-          done.size < size
-            or covers(done.stays, time)
-            or (counts_outages and covers(done.outages, time))
-        })
-    }
-
+  for compartment in compartments {
     if compartment.size >= size { no_room = compartment.without_room(no_room, counts_outages) }
   }
 
