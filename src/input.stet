@@ -21,12 +21,7 @@ pub fn read(
 
   var found = Records(size_names, local)
   read_rows<CompartmentRow>(files.compartments, (row, line) => found.add_compartment(row, line))
-  if files.outages is some(file) {
-    // A missing column only shows when a row is read, and this file needn't have any rows.
-    columns = csv.column_names<OutageRow>()
-    read_rows<OutageRow>(file, (row, line) => found.add_outage(row, line), header_needs: columns)
-  }
-
+  if files.outages is some(file) { read_outages(file, edit found) }
   read_rows<EventRow>(files.events, (row, line) => found.add_event(row, line))
   dates = found.event_dates()
   sites = found.into_sites() catch rejection { fail rejected(files.events, rejection) }
@@ -37,13 +32,32 @@ pub fn read(
   (sites, dates)
 }
 
+const blank = ascii_set(" \t")  // what `trim_cells` removes
+
+// A missing column only shows when a row is read, and this is the one file that needn't have any.
+fn read_outages(file: cli.File, edit found: Records) {
+  var rows = csv.named_line_reader(',')
+  read_with<OutageRow>(edit rows, file, (row, line) => found.add_outage(row, line))
+  header = rows.names.map(name => copy name.trim_chars(blank))
+  if not csv.column_names<OutageRow>().all(name => header.has(name)) {
+    fail Failure.rejected(
+      "{file.text()}: there's no header with the columns site, compartment, from and to"
+    )
+  }
+}
+
 // Passes each row of a CSV file to `add`, with its line number.
-fn read_rows<T: csv.Csv + Owned>(
+fn read_rows<T: csv.Csv + Owned>(file: cli.File, add: fn(T, Int) fails Rejection) {
+  var rows = csv.named_line_reader(',')
+  read_with<T>(edit rows, file, add)
+}
+
+// Does the same with the caller's reader, which then has the header.
+fn read_with<T: csv.Csv + Owned>(
+  edit rows: csv.LineReader,
   file: cli.File,
   add: fn(T, Int) fails Rejection,
-  header_needs: [Text] = [],
 ) {
-  var rows = csv.named_line_reader(',')
   {
     io.reader(file.path()).each_line(line => handle_row<T>(rows.add_line(line), rows, add))
     handle_row<T>(rows.end(), rows, add)
@@ -53,17 +67,6 @@ fn read_rows<T: csv.Csv + Owned>(
       Rejection(rejection) => rejected(file, rejection)
     }
   }
-
-  check_header(file, rows.names, header_needs)
-}
-
-const blank = ascii_set(" \t")  // what `trim_cells` removes
-
-fn check_header(file: cli.File, header: [Text], needed: [Text]) {
-  if needed.all(name => header.any(cell => cell.trim_chars(blank) == name)) { return }
-  last = needed.size - 1
-  columns = "{needed[..last].join(", ")} and {needed[last]}"
-  fail Failure.rejected("{file.text()}: there's no header with the columns {columns}")
 }
 
 fn handle_row<T: csv.Csv + Owned>(
